@@ -1,0 +1,114 @@
+// One lap of the sandwich, from the roof to the desks.
+import ./board { Board }
+import ./grid { Room, home, inlet }
+import ./pieces { Leg, Piece, pile, tally }
+import ./sandwich { Filling, Stack }
+import ./tiles { way_out }
+
+// Why a piece can't get home.
+pub type Trouble = through_the_roof | wrong_way | circling
+
+pub data Mishap { trouble: Trouble, piece: Piece }
+pub type Ending = home(Stack) | astray(Mishap)
+
+// If the lap goes astray, its legs go as far as the mishap.
+pub data Lap { legs: List<Leg>, ending: Ending }
+
+pub fn blow(board: Board, sandwich: Stack) -> Lap {
+  // No layer is ever lost or duplicated.
+  claim if result.ending is :home(stack) { is_permutation(stack, sandwich) }
+
+  var legs = List<Leg>()
+  arrival = fly_home(board, sandwich, edit legs) catch mishap {
+    return Lap { legs, ending: :astray(mishap) }
+  }
+
+  Lap { legs, ending: :home(arrival.layers) }
+}
+
+// What passes the desks, if every piece gets home.
+pub fn Lap.delivery(self) -> Stack? {
+  if @ending is :home(stack) { stack } else { none }
+}
+
+pub fn Lap.visits(self, room: Room) -> Bool { @legs.any(leg => leg.entering.room == room) }
+
+fn fly_home(board: Board, sandwich: Stack, edit legs: List<Leg>) -> Piece fails Mishap {
+  claim if succeeds {
+    result.room == home and is_permutation(result.layers, sandwich)
+  }
+
+  var flying: List<Piece> = [Piece { layers: sandwich, room: inlet, heading: :down, time: 0 }]
+  while flying.size != 1 or flying[0].room != home {
+    invariant every filling: Filling { tally(flying, filling) == sandwich.count_of(filling) }
+
+    // If no piece can move, some junctions are waiting for each other.
+    next = flying.find_where(piece => can_move(board, piece, flying))
+      else fail Mishap { trouble: :circling, piece: flying[0] }
+    advance(board, edit flying, next, edit legs)
+  }
+
+  flying[0]
+}
+
+// A junction stays shut for as long as a piece elsewhere has a way to it.
+fn can_move(board: Board, piece: Piece, flying: [Piece]) -> Bool {
+  if board.at(piece.room) is not some(:junction(_)) { return piece.room != home }
+  flying.all(
+    other => other.room == piece.room or not board.leads_to(other.room, other.heading, piece.room)
+  )
+}
+
+// Takes one piece through its room, along with any others that are in the same junction.
+fn advance(board: Board, edit flying: List<Piece>, index: Int, edit legs: List<Leg>) fails Mishap {
+  claim if succeeds {
+    every filling: Filling { tally(flying, filling) == tally(old flying, filling) }
+  }
+
+  piece = copy flying[index]
+  tile = board.at(piece.room)
+  if not piece.room.is_inside() { fail Mishap { trouble: :through_the_roof, piece } }
+
+  if tile is some(:junction(outlet)) {
+    (arrivals, others) = split_by_room(flying, piece.room)
+    check_junction(board, arrivals, legs)
+    piled = pile(arrivals, outlet)
+    for entering in arrivals { legs.push(Leg { entering, leaving: piled }) }
+    flying = others
+    flying.push(piled)
+  } else {
+    onward = way_out(tile, piece.heading) else fail Mishap { trouble: :wrong_way, piece }
+    parts = piece.through(tile, onward)
+    for leaving in parts { legs.push(Leg { entering: piece, leaving }) }
+    flying.remove(index)
+    flying.extend(parts)
+  }
+}
+
+// The pieces that are in this room, and then the rest.
+fn split_by_room(flying: [Piece], room: Room) -> (List<Piece>, List<Piece>) {
+  claim every filling: Filling {
+    tally(result.0, filling) + tally(result.1, filling) == tally(flying, filling)
+  }
+
+  var here = List<Piece>(), elsewhere = List<Piece>()
+  for piece in flying {
+    if piece.room == room { here.push(piece) } else { elsewhere.push(piece) }
+  }
+
+  (here, elsewhere)
+}
+
+// A junction opens once in a lap. Tubes merge nowhere else, so that's why every lap comes to an
+// end.
+fn check_junction(board: Board, arrivals: [Piece], legs: [Leg]) fails Mishap {
+  for piece in arrivals {
+    if way_out(board.at(piece.room), piece.heading) is none {
+      fail Mishap { trouble: :wrong_way, piece }
+    }
+
+    if legs.any(leg => leg.entering.room == piece.room) {
+      fail Mishap { trouble: :circling, piece }
+    }
+  }
+}
