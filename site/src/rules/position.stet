@@ -1,0 +1,97 @@
+// Everything that both players can see, and which moves are legal there. No order is kept here.
+import ./board { Board }
+import ./grid { Room, floor_count, offices }
+import ./lap { Lap, blow }
+import ./sandwich { Stack, is_whole, menu }
+import ./tiles { Kind, Tile }
+
+pub const laps_per_floor = 3
+pub const last_lap = laps_per_floor * floor_count
+
+const every_tile: List<Tile> = Kind.all.flat_map(kind => kind.sample.rotations())
+
+pub type Player = you | basement
+
+// A move leaves this tile in this room. If one of its kind is already there, the move rotates it.
+pub data Move { room: Room, tile: Tile }
+
+// A legal move, and the sandwich that its lap delivers.
+pub data Choice { move: Move, made: Stack }
+
+// Why a move is refused before the blower is even tried.
+pub type Objection = not_an_office | still_warm | no_change | too_dark
+
+pub type Position {
+  pub readonly board: Board,
+  pub readonly sandwich: Stack,
+  pub readonly laps: Int = 0,
+  pub readonly warm_room: Room? = none,
+}
+  // However the game goes, the sandwich has each filling exactly once.
+  claim is_whole(@sandwich)
+
+pub fn Position.new(board: Board, sandwich: Stack) -> Position {
+  require is_whole(sandwich)
+
+  Position { board, sandwich }
+}
+
+pub fn Position.mover(self) -> Player {
+  if @laps % 2 == 0 { :you } else { :basement }
+}
+
+// The lights go out from the top floor down.
+pub fn Position.dark_floors(self) -> Int { @laps / laps_per_floor }
+
+pub fn Position.is_dark(self, room: Room) -> Bool { room.row < @dark_floors() }
+
+pub fn Position.is_rotation(self, move: Move) -> Bool {
+  @board.at(move.room) is some(tile) and tile.kind() == move.tile.kind()
+}
+
+pub fn Position.objection(self, move: Move) -> Objection? {
+  if not move.room.is_office() { return :not_an_office }
+  if @warm_room == move.room { return :still_warm }
+  if @board.at(move.room) == move.tile { return :no_change }
+  if @is_dark(move.room) and not @is_rotation(move) { return :too_dark }
+  none
+}
+
+pub fn Position.preview(self, move: Move) -> Lap {
+  blow(@board.with_tile(move.room, move.tile), @sandwich)
+}
+
+// The position after a move and its lap, or none if the move is illegal.
+pub fn Position.after(self, move: Move) -> Position? {
+  // A move is legal only if every piece gets home.
+  claim (result is not none) == (@objection(move) is none and @preview(move).ending is :home(_))
+  claim if result is some(next) { @preview(move).ending == :home(next.sandwich) }
+
+  if @objection(move) is not none { return none }
+  board = @board.with_tile(move.room, move.tile)
+  sandwich = try blow(board, @sandwich).delivery()
+  Position { board, sandwich, laps: @laps + 1, warm_room: move.room }
+}
+
+pub fn Position.choices(self) -> List<Choice> {
+  untouched = blow(@board, @sandwich)
+  var found = List<Choice>()
+  for room in offices {
+    // Off the route, a tile can't change this lap.
+    is_on_route = untouched.visits(room)
+    for tile in every_tile {
+      move = Move { room, tile }
+      if @objection(move) is not none { continue }
+      delivery = if is_on_route { @preview(move).delivery() } else { untouched.delivery() }
+      if delivery is some(made) { found.push(Choice { move, made }) }
+    }
+  }
+
+  found
+}
+
+// Every sandwich that the next move could make.
+pub fn Position.within_reach(self) -> List<Stack> {
+  choices = @choices()
+  menu.filter(stack => choices.any(choice => choice.made == stack))
+}
