@@ -1,0 +1,49 @@
+// A night is a match, which goes to the first player to take three rounds.
+import random
+import ./board { Board }
+import ./position { Player, Position }
+import ./round { Round }
+import ./sandwich { menu }
+
+pub const rounds_to_win = 3
+
+// The tubes that each round starts with.
+const plans = [
+  "/h/..\n7D..7\n.v../\n.7.7.",
+  "..7t7\n/..D/\n7..v.\n./h/.",
+  "..7D7\n/../H\n7.v./\n..7t7",
+  "./L..\n.7.7.\n..HI.\n..v/.",
+  "/D/..\nR.7..\nI7.7.\n7.v/.",
+]
+
+// `earlier_winners` has who took each round before this one.
+pub data Night { seed: u32, earlier_winners: List<Player>, round: Round }
+
+pub fn Night.new(seed: u32) -> Night { Night { seed, earlier_winners: [], round: deal(seed, 1) } }
+
+// The two orders differ, and the first move can't make either.
+fn deal(seed: u32, number: Int) -> Round {
+  var rng = random.stream(seed, number)
+  position = Position(Board(plans[number - 1]), menu[rng.below(menu.size)])
+  too_easy = position.within_reach() + [position.sandwich]
+  orders = rng.sample(menu.filter(order => not too_easy.has(order)), 2)
+  Round { position, your_order: orders[0], basement_order: orders[1] }
+}
+
+pub fn Night.round_number(self) -> Int { @earlier_winners.size + 1 }
+
+pub fn Night.score(self, player: Player) -> Int {
+  @earlier_winners.count(winner => winner == player) + Int(@round.verdict()?.winner() == player)
+}
+
+pub fn Night.champion(self) -> Player? {
+  Player.all.first_where(player => @score(player) >= rounds_to_win)
+}
+
+// Does nothing if this round isn't over, or the night is.
+pub fn Night.start_next_round(edit self) {
+  verdict = @round.verdict() else return
+  if @champion() is not none { return }
+  @earlier_winners.push(verdict.winner())
+  @round = deal(@seed, @round_number())
+}

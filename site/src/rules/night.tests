@@ -1,0 +1,33 @@
+import ./lap { blow }
+
+test "every round starts with working tubes, and orders that take more than one move" {
+  round = deal(u32(each(0..8)), each(1..=5))
+  position = round.position
+  expect blow(position.board, position.sandwich).delivery() is not none
+  expect round.verdict() is none and round.your_order != round.basement_order
+  expect position.choices()
+    .all(it => it.made != round.your_order and it.made != round.basement_order)
+}
+
+fn hand_round_to(edit night: Night, player: Player) {
+  if player == :you {
+    night.round.your_order = night.round.position.sandwich
+  } else {
+    night.round.basement_order = night.round.position.sandwich
+  }
+
+  night.start_next_round()
+}
+
+test "the first to three rounds takes the night, and no round is dealt after that" {
+  var night = Night(1)
+  night.start_next_round()
+  expect night.round_number() == 1
+
+  for player in [Player.you, :basement, :basement, :you] { hand_round_to(edit night, player) }
+  expect night.champion() is none and night.round_number() == 5
+
+  hand_round_to(edit night, :basement)
+  expect night.champion() == some(:basement) and night.round_number() == 5
+  expect (night.score(:you), night.score(:basement)) == (2, 3)
+}

@@ -1,0 +1,76 @@
+// One round: the two secret orders, the turns so far, and who has won.
+import ./lap { Lap }
+import ./position { Move, Player, Position, last_lap }
+import ./sandwich { Stack, layers_in_place }
+
+// What anyone watching could tell about a turn. The mover found one sandwich and made another, out
+// of all those that were on offer.
+pub data Turn { mover: Player, move: Move, found: Stack, made: Stack, on_offer: List<Stack> }
+
+pub type Verdict = served(Player) | on_crumbs(Player)
+
+pub data Round {
+  position: Position,
+  your_order: Stack,
+  basement_order: Stack,
+  turns: List<Turn> = [],
+}
+
+pub fn Verdict.winner(self) -> Player {
+  match self {
+    :served(player) | :on_crumbs(player) => player
+  }
+}
+
+pub fn Round.order_of(self, player: Player) -> read Stack {
+  if player == :you { @your_order } else { @basement_order }
+}
+
+pub fn Round.turns_by(self, player: Player) -> List<Turn> {
+  @turns.filter(turn => turn.mover == player)
+}
+
+// Each of a player's own laps earns a crumb for each layer that's where they want it.
+pub fn Round.crumbs(self, player: Player) -> Int {
+  @turns_by(player).sum(turn => layers_in_place(turn.made, @order_of(player)))
+}
+
+pub fn Round.verdict(self) -> Verdict? {
+  // You're served when the sandwich is exactly your order, whoever's move made it.
+  claim (result == some(:served(:you))) == (@position.sandwich == @your_order)
+  claim if result == some(:served(:basement)) { @position.sandwich == @basement_order }
+  claim if @position.sandwich == @basement_order or @position.laps >= 12 { result is not none }
+  claim if result is some(:on_crumbs(_)) {
+    @position.laps >= 12 and @position.sandwich != @basement_order
+  }
+
+  if @position.sandwich == @your_order { return :served(:you) }
+  if @position.sandwich == @basement_order { return :served(:basement) }
+  if @position.laps < last_lap { return none }
+  :on_crumbs(if @crumbs(:you) >= @crumbs(:basement) { :you } else { :basement })
+}
+
+// Makes a move, and returns the lap that follows it. It's none if the move is refused.
+pub fn Round.play(edit self, move: Move) -> Lap? {
+  claim (result is not none) == (old @verdict() is none and (old @position).after(move) is not none)
+  claim if result is none { identical(self, old self) }
+  claim @your_order == old @your_order and @basement_order == old @basement_order
+
+  // The preview comes true, in every leg of its route and in the sandwich that it leaves.
+  claim if result is some(lap) {
+    lap == (old @position).preview(move) and lap.ending == :home(@position.sandwich)
+  }
+
+  if @verdict() is not none { return none }
+  next = try @position.after(move)
+  before = replace(edit @position, next)
+  @turns.push(Turn {
+    mover: before.mover(),
+    move,
+    found: before.sandwich,
+    made: @position.sandwich,
+    on_offer: before.within_reach(),
+  })
+
+  before.preview(move)
+}

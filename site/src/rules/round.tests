@@ -1,0 +1,39 @@
+import ./helpers { move, position_of, stack }
+
+fn round_for(yours: Str, theirs: Str) -> Round {
+  position = position_of("..... ..... ..... .....")
+  Round { position, your_order: stack(yours), basement_order: stack(theirs) }
+}
+
+test "the basement's own move can serve your order, and then nobody may move" {
+  var round =
+    round_for("toast on cheese on tomato on pickle", "cheese on toast on tomato on pickle")
+  expect round.play(move(401, :twist(:level))) is not none and round.verdict() is none
+  expect round.play(move(403, :hairpin(:upright))) is not none
+  expect round.verdict() == some(:served(:you))
+  expect round.play(move(303, :twist(:upright))) is none
+}
+
+// Plays every lap of the round without disturbing the sandwich.
+fn dawdle(edit round: Round) {
+  for lap in 0..last_lap {
+    expect round.verdict() is none
+    expect round.play(move(101 + lap % 2, :twist(if lap % 4 < 2 { :level } else { :upright })))
+      is not none
+  }
+}
+
+test "when the lights are all out, the most crumbs take the round" {
+  var round =
+    round_for("pickle on cheese on toast on tomato", "tomato on pickle on cheese on toast")
+  dawdle(edit round)
+  expect (round.crumbs(:you), round.crumbs(:basement)) == (6, 12)
+  expect round.verdict() == some(:on_crumbs(:basement))
+}
+
+test "a tie on crumbs goes to you" {
+  var round =
+    round_for("pickle on tomato on toast on cheese", "tomato on pickle on cheese on toast")
+  dawdle(edit round)
+  expect round.verdict() == some(:on_crumbs(:you))
+}
