@@ -24,6 +24,8 @@ pub type Objection = not_an_office | still_warm | no_change | too_dark
 pub type Position {
   pub readonly board: Board,
   pub readonly sandwich: Stack,
+  // Every way that the sandwich has been stacked in this round, including how it is now.
+  pub readonly seen: List<Stack>,
   pub readonly laps: Int = 0,
   pub readonly warm_room: Room? = none,
 }
@@ -33,7 +35,7 @@ pub type Position {
 pub fn Position.new(board: Board, sandwich: Stack) -> Position {
   require is_whole(sandwich)
 
-  Position { board, sandwich }
+  Position { board, sandwich, seen: [sandwich] }
 }
 
 pub fn Position.mover(self) -> Player {
@@ -70,7 +72,7 @@ pub fn Position.after(self, move: Move) -> Position? {
   if @objection(move) is not none { return none }
   board = @board.with_tile(move.room, move.tile)
   sandwich = try blow(board, @sandwich).delivery()
-  Position { board, sandwich, laps: @laps + 1, warm_room: move.room }
+  Position { board, sandwich, seen: @seen + [sandwich], laps: @laps + 1, warm_room: move.room }
 }
 
 pub fn Position.choices(self) -> List<Choice> {
@@ -92,6 +94,7 @@ pub fn Position.choices(self) -> List<Choice> {
 
 // Every sandwich that the next move could make.
 pub fn Position.within_reach(self) -> List<Stack> {
+  if @laps >= last_lap { return [] }
   choices = @choices()
   menu.filter(stack => choices.any(choice => choice.made == stack))
 }

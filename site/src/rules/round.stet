@@ -1,11 +1,11 @@
 // One round: the two secret orders, the turns so far, and who has won.
 import ./lap { Lap }
 import ./position { Move, Player, Position, last_lap }
-import ./sandwich { Stack, layers_in_place }
+import ./sandwich { Stack, crumbs_for }
 
-// What anyone watching could tell about a turn. The mover found one sandwich and made another, out
-// of all those that were on offer.
-pub data Turn { mover: Player, move: Move, found: Stack, made: Stack, on_offer: List<Stack> }
+// What anyone watching could tell about a turn. The mover had let the sandwiches in `seen` go by,
+// and made one out of all those that were on offer.
+pub data Turn { mover: Player, move: Move, seen: List<Stack>, made: Stack, on_offer: List<Stack> }
 
 pub type Verdict = served(Player) | on_crumbs(Player)
 
@@ -30,9 +30,9 @@ pub fn Round.turns_by(self, player: Player) -> List<Turn> {
   @turns.filter(turn => turn.mover == player)
 }
 
-// Each of a player's own laps earns a crumb for each layer that's where they want it.
+// Only a player's own laps earn them crumbs.
 pub fn Round.crumbs(self, player: Player) -> Int {
-  @turns_by(player).sum(turn => layers_in_place(turn.made, @order_of(player)))
+  @turns_by(player).sum(turn => crumbs_for(turn.made, @order_of(player), turn.seen))
 }
 
 pub fn Round.verdict(self) -> Verdict? {
@@ -67,7 +67,7 @@ pub fn Round.play(edit self, move: Move) -> Lap? {
   @turns.push(Turn {
     mover: before.mover(),
     move,
-    found: before.sandwich,
+    seen: before.seen,
     made: @position.sandwich,
     on_offer: before.within_reach(),
   })

@@ -14,26 +14,33 @@ test "the basement's own move can serve your order, and then nobody may move" {
   expect round.play(move(303, :twist(:upright))) is none
 }
 
-// Plays every lap of the round without disturbing the sandwich.
+// After two moves both players idle in a corner, and these four laps come round three times:
+//   yours       tomato, pickle, cheese, toast
+//   basement's  toast, cheese, tomato, pickle
+//   yours       pickle, tomato, toast, cheese
+//   basement's  cheese, toast, pickle, tomato
 fn dawdle(edit round: Round) {
-  for lap in 0..last_lap {
+  expect round.play(move(403, :twist(:upright))) is not none
+  expect round.play(move(303, :hairpin(:upright))) is not none
+  for lap in 2..12 {
     expect round.verdict() is none
-    expect round.play(move(101 + lap % 2, :twist(if lap % 4 < 2 { :level } else { :upright })))
-      is not none
+    idle = move(101 + lap % 2, :twist(if lap % 4 < 2 { :level } else { :upright }))
+    expect round.play(idle) is not none
   }
 }
 
 test "when the lights are all out, the most crumbs take the round" {
   var round =
-    round_for("pickle on cheese on toast on tomato", "tomato on pickle on cheese on toast")
+    round_for("pickle on cheese on toast on tomato", "toast on cheese on pickle on tomato")
   dawdle(edit round)
-  expect (round.crumbs(:you), round.crumbs(:basement)) == (6, 12)
+  expect (round.crumbs(:you), round.crumbs(:basement)) == (2, 4)
   expect round.verdict() == some(:on_crumbs(:basement))
 }
 
 test "a tie on crumbs goes to you" {
   var round =
-    round_for("pickle on tomato on toast on cheese", "tomato on pickle on cheese on toast")
+    round_for("pickle on cheese on toast on tomato", "toast on tomato on cheese on pickle")
   dawdle(edit round)
+  expect (round.crumbs(:you), round.crumbs(:basement)) == (2, 2)
   expect round.verdict() == some(:on_crumbs(:you))
 }

@@ -34,6 +34,11 @@ pub fn layers_in_place(stack: [Filling], order: [Filling]) -> Int {
   count
 }
 
+// A sandwich earns a crumb for each layer that's in place, unless it has been round before.
+pub fn crumbs_for(made: Stack, order: [Filling], seen: [Stack]) -> Int {
+  if seen.has(made) { 0 } else { layers_in_place(made, order) }
+}
+
 pub fn with_top_two_swapped(stack: [Filling]) -> Stack {
   claim is_permutation(result, stack)
 

@@ -1,0 +1,54 @@
+// Working out a player's order from their moves. The basement does this to you, and your notes do
+// it to the basement.
+import ../rules/round { Turn }
+import ../rules/sandwich { Stack, crumbs_for, menu }
+
+// A player is taken to be this many times likelier to pick a sandwich for each crumb that it earns.
+const appetite = 3
+
+// The chance of each order on the menu.
+pub type Hunch { chances: List<F64> }
+
+// `turns` are one player's, who is known not to have tried to win in the first `polite_turns`.
+pub fn deduce(turns: [Turn], polite_turns: Int = 0, ruled_out: [Stack] = []) -> Hunch {
+  weights = menu.map(order => {
+    var weight = if ruled_out.has(order) { 0.0 } else { 1.0 }
+    for index, turn in turns {
+      weight *= likelihood(turn, order, is_polite: index < polite_turns)
+    }
+
+    weight
+  })
+
+  total = weights.sum()
+  Hunch { chances: weights.map(weight => weight / total) }
+}
+
+// How likely this turn would be, from a player who held this order.
+fn likelihood(turn: Turn, order: Stack, is_polite: Bool) -> F64 {
+  // Nobody goes on playing with their lunch in front of them.
+  if turn.seen.has(order) or order == turn.made { return 0.0 }
+
+  total = turn.on_offer.sum(stack => if is_polite and stack == order {
+    0
+  } else {
+    appeal(stack, order, turn.seen)
+  })
+
+  F64(appeal(turn.made, order, turn.seen)) / F64(total)
+}
+
+fn appeal(stack: Stack, order: Stack, seen: [Stack]) -> Int {
+  appetite.pow(crumbs_for(stack, order, seen))
+}
+
+pub fn Hunch.chance_that(self, is_true_of: fn(Stack) -> Bool) -> F64 {
+  var total = 0.0
+  for index, order in menu {
+    if is_true_of(order) { total += @chances[index] }
+  }
+
+  total
+}
+
+pub fn Hunch.chance_of(self, order: Stack) -> F64 { @chance_that(other => other == order) }

@@ -1,0 +1,59 @@
+// How the basement picks its move.
+import random
+import ../rules/position { Choice, Move, Position }
+import ../rules/round { Round, Turn }
+import ../rules/sandwich { Stack, crumbs_for, menu }
+import ./deduction { Hunch, deduce }
+
+// What it would pay, in crumbs, to keep you from a certain lunch.
+const spite = 6.0
+
+// It won't take a round in its first `polite_turns`, having waited so long for a game. It looks at
+// your replies to the moves on its shortlist.
+pub data Manner { polite_turns: Int, shortlist: Size }
+
+pub table manner_in(round_number: Int) -> Manner {
+  1    => Manner { polite_turns: 2, shortlist: 1 }
+  2    => Manner { polite_turns: 2, shortlist: 3 }
+  else => Manner { polite_turns: 1, shortlist: 5 }
+}
+
+pub fn reply(round: Round, manner: Manner) -> Move {
+  choose(round.position, round.basement_order, round.turns_by(:you), manner)
+}
+
+// The basement can't peek. If your moves had been the same, so would its own, whatever your order.
+pub proof fn reply_ignores_your_order(round: Round, other_order: Stack, manner: Manner) {
+  claim reply(round, manner) == reply(Round { ..round, your_order: other_order }, manner)
+}
+
+fn choose(position: Position, order: Stack, your_turns: [Turn], manner: Manner) -> Move {
+  var choices = position.choices()
+
+  // Its whims aren't drawn from the night's seed, since that dealt your order too.
+  var whim = random.stream(menu.find(order) else 0, position.laps)
+  whim.shuffle(edit choices)
+
+  is_polite = your_turns.size <= manner.polite_turns
+  if choices.first_where(choice => choice.made == order) is some(winner) {
+    if not is_polite or choices.all(choice => choice.made == order) { return winner.move }
+  }
+
+  choices.retain(choice => choice.made != order)
+  choices.sort_by(choice => -crumbs_for(choice.made, order, position.seen))
+  choices.truncate(manner.shortlist)
+  hunch = deduce(your_turns)
+  best = choices.max_by(choice => {
+    F64(crumbs_for(choice.made, order, position.seen)) - spite * risk(position, choice, hunch)
+  })
+
+  // The first floor is lit to the last, and either of its end rooms can always take a junction.
+  (best else panic("there's always a legal move")).move
+}
+
+// The chance that this choice serves your order, or leaves you a move that does.
+fn risk(position: Position, choice: Choice, hunch: Hunch) -> F64 {
+  next = position.after(choice.move) else panic("a choice is legal")
+  replies = next.within_reach()
+  hunch.chance_that(order => order == choice.made or replies.has(order))
+}

@@ -1,0 +1,58 @@
+import ../rules/helpers { move, position_of, stack }
+import ../rules/night { Night }
+
+test "it takes a win, unless it's still being polite" {
+  var round = Round {
+    position: position_of("..... ..... ..... ....."),
+    your_order: stack("cheese on toast on tomato on pickle"),
+    basement_order: stack("toast on cheese on tomato on pickle"),
+  }
+
+  _ = round.play(move(401, :twist(:level)))
+
+  polite_turns = each(0, 1)
+  expect round.play(reply(round, Manner { polite_turns, shortlist: 3 })) is not none
+  expect (round.verdict() == some(:served(:basement))) == (polite_turns == 0)
+}
+
+// You make whatever earns the most crumbs.
+fn play_greedily(edit round: Round) {
+  best = round.position.choices()
+    .max_by(choice => crumbs_for(choice.made, round.your_order, round.position.seen))
+  expect round.play((best else panic("no legal move")).move) is not none
+}
+
+test "it plays whole rounds legally, and gets wise to a greedy player" {
+  set_time_limit(120s)
+  var belief_in_the_truth = 0.0
+  for seed in 0..12 {
+    var round = Night(u32(seed)).round, belief = 0.0
+    while round.verdict() is none {
+      belief = deduce(round.turns_by(:you)).chance_of(round.your_order)
+      expect belief > 0.0
+      play_greedily(edit round)
+      if round.verdict() is none { expect round.play(reply(round, manner_in(3))) is not none }
+    }
+
+    belief_in_the_truth += belief / 12.0
+  }
+
+  // A blind guess is right one time in 24.
+  expect belief_in_the_truth > 4.0 / 24.0
+}
+
+test "with a longer shortlist, it leaves you fewer chances" {
+  set_time_limit(120s)
+  var risks = [0.0, 0.0]
+  for seed in 0..8 {
+    var round = Night(u32(seed)).round
+    play_greedily(edit round)
+    for index, shortlist in [1, 5] {
+      chosen = reply(round, Manner { polite_turns: 1, shortlist })
+      left = (round.position.after(chosen) else panic("an illegal move")).within_reach()
+      risks[index] += deduce(round.turns).chance_that(order => left.has(order))
+    }
+  }
+
+  expect risks[1] < risks[0]
+}
