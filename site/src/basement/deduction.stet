@@ -52,3 +52,5 @@ pub fn Hunch.chance_that(self, is_true_of: fn(Stack) -> Bool) -> F64 {
 }
 
 pub fn Hunch.chance_of(self, order: Stack) -> F64 { @chance_that(other => other == order) }
+
+pub fn percent(chance: F64) -> Int { (chance * 100.0).round().to_int_clamped(0, 100) }

@@ -10,7 +10,7 @@ const spite = 6.0
 
 // It won't take a round in its first `polite_turns`, having waited so long for a game. It looks at
 // your replies to the moves on its shortlist.
-pub data Manner { polite_turns: Int, shortlist: Size }
+pub data Manner { polite_turns: Int, shortlist: Size } where shortlist >= 1
 
 pub table manner_in(round_number: Int) -> Manner {
   1    => Manner { polite_turns: 2, shortlist: 1 }
@@ -43,12 +43,13 @@ fn choose(position: Position, order: Stack, your_turns: [Turn], manner: Manner) 
   choices.sort_by(choice => -crumbs_for(choice.made, order, position.seen))
   choices.truncate(manner.shortlist)
   hunch = deduce(your_turns)
-  best = choices.max_by(choice => {
-    F64(crumbs_for(choice.made, order, position.seen)) - spite * risk(position, choice, hunch)
-  })
 
   // The first floor is lit to the last, and either of its end rooms can always take a junction.
-  (best else panic("there's always a legal move")).move
+  best = choices.max_by(choice => {
+    F64(crumbs_for(choice.made, order, position.seen)) - spite * risk(position, choice, hunch)
+  }) else panic("there's always a legal move")
+
+  best.move
 }
 
 // The chance that this choice serves your order, or leaves you a move that does.

@@ -3,6 +3,7 @@ import ./grid { Heading, Room, column_count, row_count }
 import ./tiles { Tile, way_out }
 
 pub type Board { tiles: List<Tile?> }
+  claim @tiles.size == column_count * row_count
 
 // Reads a plan of the offices, with a line for each floor, and puts the return pipe round them.
 pub fn Board.new(plan: Str) -> Board {

@@ -1,0 +1,42 @@
+import ../rules/helpers { move, stack }
+
+// A turn in which any sandwich could have been made.
+fn turn(made: Str) -> Turn {
+  Turn { mover: :you, move: move(403, :fork(:left)), seen: [], made: stack(made), on_offer: menu }
+}
+
+test "the first slip names the top of what you made" {
+  // Of the other 23 orders, 6 share two layers with it, 8 one and 9 none, which weighs 87 in all.
+  // Those with the pickle on top are 3 of the 6 and 2 of the 8, which weighs 33.
+  expect deductions_from([turn("pickle on tomato on cheese on toast")]) == [
+    Deduction {
+      remark: "A fork. You pick at things. It's in your file.",
+      guess: "You want the pickle on top, don't you.",
+      certainty: 38,
+    },
+  ]
+}
+
+test "near misses all round one order give it away" {
+  slips = deductions_from([
+    turn("pickle on tomato on toast on cheese"),
+    turn("pickle on cheese on tomato on toast"),
+    turn("tomato on pickle on cheese on toast"),
+    turn("toast on tomato on cheese on pickle"),
+  ])
+  expect slips[3].guess == "It's pickle on tomato on cheese on toast, isn't it."
+}
+
+test "a bluff makes it take a guess back" {
+  slips = deductions_from([
+    turn("pickle on tomato on cheese on toast"),
+    turn("cheese on pickle on toast on tomato"),
+    turn("cheese on toast on pickle on tomato"),
+    turn("cheese on pickle on tomato on toast"),
+  ])
+  expect slips.count(slip => slip.remark.starts_with("We said the pickle on top")) == 1
+
+  // Cheese is as likely as pickle after two turns, but it doesn't name a second top while one
+  // stands.
+  expect slips[0].guess.contains("on top") and not slips[1].guess.contains("on top")
+}
