@@ -121,7 +121,7 @@ test "on any board, a lap that gets home has an unbroken trail for each layer" (
     for filling in lunch {
       var room = inlet
       for leg in lap.legs {
-        if not (leg.entering.layers.has(filling) and leg.leaving.layers.has(filling)) { continue }
+        if not leg.carries(filling) { continue }
         expect leg.entering.room == room
         room = room.next(leg.leaving.heading)
       }

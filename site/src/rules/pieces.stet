@@ -9,8 +9,12 @@ const in_tray_ticks = 50
 // A piece that enters `room` at `time`.
 pub data Piece { layers: Stack, room: Room, heading: Heading, time: Int }
 
-// One way through one room. It carries the layers that are in both `entering` and `leaving`.
+// One way through one room. A fork has a leg for each piece out, and a junction for each piece in.
 pub data Leg { entering: Piece, leaving: Piece }
+
+pub fn Leg.carries(self, filling: Filling) -> Bool {
+  @entering.layers.has(filling) and @leaving.layers.has(filling)
+}
 
 // How many layers of this filling there are, among all the pieces.
 pub spec fn tally(pieces: [Piece], filling: Filling) -> Int {
