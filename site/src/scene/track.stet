@@ -43,12 +43,12 @@ pub fn Track.at(self, fraction: F64) -> Point {
   @points[index].mix(@points[min(index + 1, last)], place - F64(index))
 }
 
-// A line beside the track, at a distance that depends on how far along it is.
+// A line to the left of the track, at a distance that depends on how far along it is.
 pub fn Track.beside(self, distance_at: fn(F64) -> F64) -> List<Point> {
   last = @points.size - 1
   List.filled_by(@points.size, index => {
     direction = (@points[min(index + 1, last)] - @points[max(index - 1, 0)]).normalize_or_zero()
-    @points[index] + direction.perpendicular() * distance_at(F64(index) / F64(last))
+    @points[index] - direction.perpendicular() * distance_at(F64(index) / F64(last))
   })
 }
 

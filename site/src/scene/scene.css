@@ -1,0 +1,11 @@
+.scene { position: relative; user-select: none }
+svg { display: block; width: 100% }
+
+.darkness { fill: #0b1030; opacity: 0 }
+.darkness.fallen { opacity: 0.68; animation: flicker-out 0.9s }
+
+@keyframes flicker-out { 0% { opacity: 0 } 25% { opacity: 0.55 } 50% { opacity: 0.15 } }
+
+@media (prefers-reduced-motion: reduce) {
+  .darkness.fallen { animation: none }
+}
