@@ -1,5 +1,14 @@
+import widgets/tooltips { Tooltips }
+import ./desk/tray { Tray }
 import ./scene/scene { Scene }
 
 view Page() {
-  <main class="dark" style.width="720px"><Scene/></main>
+  <main class="dark">
+    <div class="your-side">
+      <h1>"Lunch " <small>"for the"</small> " Basement"</h1>
+      <div class="tray-place"><Tray/></div>
+    </div>
+    <div class="scene-place"><Scene/></div>
+    <Tooltips/>
+  </main>
 }

@@ -1,11 +1,61 @@
-// The state of the game on this page.
-import ./rules/lap { blow }
+// The night that's being played, and the laps that follow each move.
+import ./basement/opponent { manner_in, reply }
+import ./rules/lap { Lap }
 import ./rules/night { Night }
-import ./scene/trail { trails }
+import ./rules/position { Move }
+import ./scene/trail { basement_desk, resting_place, trails, your_desk }
 
-pub var night = Night(1)
+// A move counts as soon as it's made, but the page shows the night as it was until the lap is over.
+pub data Flight { before: Night, move: Move, lap: Lap, duration: F64 }
 
-pub live position = @night.round.position
-pub live shown_board = @position.board
-pub live shown_lap = blow(@shown_board, @position.sandwich)
-pub live shown_trails = trails(@shown_board, @position.sandwich, @shown_lap)
+var latest = Night(1)
+pub var flight: Flight? = none
+pub var flight_time = 0.0
+
+pub live night = if @flight is some(flight) { flight.before } else { @latest }
+pub live round = @night.round
+pub live position = @round.position
+pub live board = @latest.round.position.board
+pub live verdict = @round.verdict()
+pub live is_your_turn = @flight is none and @verdict is none and @position.mover() == :you
+pub live is_basement_thinking = @flight is none and @verdict is none and not @is_your_turn
+
+// A winning sandwich goes no further than its desk.
+pub live last_stop = match @latest.round.verdict() {
+  some(:served(:you)) => your_desk
+  some(:served(:basement)) => basement_desk
+  else => resting_place
+}
+
+pub fn play(move: Move) {
+  before = copy @latest
+  lap = @latest.round.play(move) else return
+
+  duration = trails(@board, before.round.position.sandwich, lap)[0].arrival_at(@last_stop)
+  @flight = Flight { before, move, lap, duration }
+  @flight_time = 0.0
+}
+
+pub fn land() { @flight = none }
+
+task fly {
+  run while @flight is not none
+
+  var last_frame = await Window.next_frame()
+  while @flight_time < (@flight?.duration else 0.0) {
+    now = await Window.next_frame()
+
+    // A hidden tab gets no frames, so a long gap counts as a short one.
+    @flight_time += min(now - last_frame, 100.0)
+    last_frame = now
+  }
+
+  land()
+}
+
+task answer {
+  run while @is_basement_thinking
+
+  await sleep(1500ms)
+  play(reply(@round, manner_in(@night.round_number())))
+}

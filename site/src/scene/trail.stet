@@ -58,6 +58,10 @@ pub fn trails(board: Board, sandwich: Stack, lap: Lap) -> List<Trail> {
   })
 }
 
+pub fn at_rest(stack: Stack, point: Point) -> List<Sighting> {
+  stack.map(filling => Sighting { filling, point, lane: lane_in(stack, filling) })
+}
+
 fn lane_in(stack: Stack, filling: Filling) -> F64 {
   level = stack.find(filling) else panic("the layer is in this piece")
   F64(level) - F64(stack.size - 1) / 2.0

@@ -1,0 +1,76 @@
+// Turning a tool and a room into a move to preview, and putting that move into words.
+import ../rules/grid { Room }
+import ../rules/lap { Lap, Mishap, blow }
+import ../rules/position { Move, Objection, Position }
+import ../rules/sandwich { Filling, describe }
+import ../rules/tiles { Kind, Tile }
+
+pub type Tool = lay(Kind) | wrench
+
+// A move that's being thought about. The blower is only tried if nobody objects to it.
+pub type Draft = nothing_to_rotate | objected(Objection) | tried(Move, Lap)
+
+// What the tool does in this room, once it has been given some extra quarter turns.
+pub fn draft_for(position: Position, tool: Tool, room: Room, turns: Size) -> Draft {
+  first = match tool {
+    :lay(kind) => best_fit(position, kind, room)
+    :wrench => position.board.at(room) else return :nothing_to_rotate
+  }
+
+  tiles = first.rotations().filter(tile => position.board.at(room) != tile)
+  move = Move { room, tile: tiles[turns % tiles.size] }
+  if position.objection(move) is some(objection) { return :objected(objection) }
+  :tried(move, position.preview(move))
+}
+
+// A new tile starts out turned so that every piece gets home, and if possible so that it matters.
+fn best_fit(position: Position, kind: Kind, room: Room) -> Tile {
+  untouched = blow(position.board, position.sandwich)
+  kind.sample.rotations().max_by(tile => {
+    lap = position.preview(Move { room, tile })
+    (lap.ending is :home(_), lap.ending != untouched.ending, lap != untouched)
+  }) else kind.sample
+}
+
+pub fn Draft.explain(self, position: Position) -> Text {
+  match self {
+    :nothing_to_rotate => "There's no tile there to rotate."
+    :objected(objection) => explain_objection(objection)
+    :tried(move, lap) => {
+      if lap.ending is :astray(mishap) { return explain_mishap(mishap) }
+      verb = if position.is_rotation(move) { "Rotate" } else { "Lay" }
+      "{verb} the {name_of(move.tile)} in room {move.room.number()}. Every piece gets home."
+    }
+  }
+}
+
+table explain_objection(objection: Objection) -> Str {
+  :not_an_office => "The return pipe belongs to Maintenance."
+  :still_warm    => "The basement has just worked there, and the tile is too warm to touch."
+  :no_change     => "That tile is there already."
+  :too_dark      => "It's too dark to lay a tile there. The wrench still works by feel."
+}
+
+fn explain_mishap(mishap: Mishap) -> Text {
+  layers = mishap.piece.layers
+  piece = if layers.size == Filling.all.size { "sandwich" } else { describe(layers) }
+  room = mishap.piece.room.number()
+  match mishap.trouble {
+    :through_the_roof => "The {piece} would shoot out through the roof."
+    :wrong_way => "The {piece} would jam, going the wrong way into room {room}."
+    :circling => "The {piece} would be caught in a loop."
+  }
+}
+
+pub fn name_of(tile: Tile) -> Text { tile.kind().title.lower_ascii() }
+
+pub fn describe_tile(tile: Tile?) -> Text {
+  laid = tile else return "bare ducts"
+  lie = match laid {
+    :hairpin(axis) | :twist(axis) | :in_tray(axis) => axis.name
+    :fork(heading) | :junction(heading) => heading.name
+    :bend(slant) => slant.name
+  }
+
+  "{name_of(laid)}, {lie}"
+}
