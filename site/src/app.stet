@@ -1,4 +1,5 @@
 import widgets/tooltips { Tooltips }
+import ./desk/ticket { Ticket }
 import ./desk/tray { Tray }
 import ./scene/scene { Scene }
 
@@ -6,6 +7,7 @@ view Page() {
   <main class="dark">
     <div class="your-side">
       <h1>"Lunch " <small>"for the"</small> " Basement"</h1>
+      <div class="ticket-place"><Ticket/></div>
       <div class="tray-place"><Tray/></div>
     </div>
     <div class="scene-place"><Scene/></div>

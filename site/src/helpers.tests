@@ -1,0 +1,39 @@
+// Ways to play the page, and to read it back.
+import test_tabs { BrowserTab, css, open_tab, wait }
+
+// The sandwich starts as cheese on tomato on pickle on toast, in these tubes:
+//   401 bend   402 hairpin    403 bend
+//   301 bend   302 fork                             305 bend
+//              202 junction                         205 bend
+//              102 bend                  104 bend
+pub fn open_game() -> BrowserTab { open_tab("/") }
+
+pub fn draft(tab: BrowserTab, tool: Str, room: Int) {
+  tab.click(tool)
+  tab.click("Room {room}")
+}
+
+// Sends the draft, and skips both your lap and the basement's.
+pub fn send_and_skip(tab: BrowserTab) {
+  tab.click("Send it")
+  tab.click("Skip the lap")
+  wait(1600ms)
+  if not tab.is_disabled("Skip the lap") { tab.click("Skip the lap") }
+}
+
+pub fn text_of(tab: BrowserTab, selector: Str) -> Text { tab.texts(css(selector)).join(" | ") }
+
+// `column` is now, coming or order.
+pub fn on_ticket(tab: BrowserTab, column: Str) -> Text {
+  tab.attribute(css("#{column} svg"), "aria-label") else panic("a stack has a label")
+}
+
+// Reads a sandwich off the picture, by how high each layer is drawn.
+pub fn in_scene(tab: BrowserTab, selector: Str) -> Text {
+  ["tomato", "cheese", "pickle", "toast"]
+    .sorted_by(filling => {
+      transform = tab.attribute(css("{selector} [data-filling={filling}]"), "transform") else ""
+      transform.words().list()[1].cut('.').0.to_int() else panic("a layer has a place")
+    })
+    .join(" on ")
+}
