@@ -1,4 +1,5 @@
 import widgets/tooltips { Tooltips }
+import ./desk/spike { Spike }
 import ./desk/ticket { Ticket }
 import ./desk/tray { Tray }
 import ./scene/scene { Scene }
@@ -11,6 +12,9 @@ view Page() {
       <div class="tray-place"><Tray/></div>
     </div>
     <div class="scene-place"><Scene/></div>
+    <div class="their-side">
+      <div class="spike-place"><Spike/></div>
+    </div>
     <Tooltips/>
   </main>
 }

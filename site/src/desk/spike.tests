@@ -1,0 +1,23 @@
+import test_tabs { css }
+import ../helpers { draft, open_game, send_and_skip, text_of }
+
+with test_tabs
+
+test "a deduction arrives after each of your laps, and a floor goes dark after the third" {
+  tab = open_game()
+  draft(tab, "Fork", 304)
+  expect text_of(tab, ".stamp") == "Round 1"
+  send_and_skip(tab)
+  expect tab.count(css(".slip strong")) == 1 and tab.count(css(".darkness.fallen")) == 0
+
+  draft(tab, "Twist", 405)
+  send_and_skip(tab)
+  stamps = tab.texts(css(".stamp")).map(it => if it.ends_with("% sure") { "sure" } else { it })
+  expect stamps == ["sure", "Re: the lights", "sure", "Round 1"]
+  expect tab.attribute(css(".darkness.fallen"), "y") == "0"
+
+  draft(tab, "Twist", 404)
+  expect text_of(tab, ".report").starts_with("It's too dark") and tab.is_disabled("Send it")
+  draft(tab, "Wrench", 405)
+  expect not tab.is_disabled("Send it")
+}
