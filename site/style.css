@@ -23,3 +23,9 @@ html, body, .dark {
   background: var(--night);
   color: var(--moonlight);
 }
+
+dialog {
+  border: 1px solid var(--panel-edge);
+  background: var(--panel);
+  color: var(--moonlight);
+}

@@ -1,13 +1,16 @@
 import widgets/tooltips { Tooltips }
+import ./desk/outcome { Outcome, Score }
 import ./desk/spike { Spike }
 import ./desk/ticket { Ticket }
 import ./desk/tray { Tray }
+import ./game
 import ./scene/scene { Scene }
 
 view Page() {
   <main class="dark">
     <div class="your-side">
       <h1>"Lunch " <small>"for the"</small> " Basement"</h1>
+      <div class="score-place"><Score/></div>
       <div class="ticket-place"><Ticket/></div>
       <div class="tray-place"><Tray/></div>
     </div>
@@ -15,6 +18,7 @@ view Page() {
     <div class="their-side">
       <div class="spike-place"><Spike/></div>
     </div>
+    if game.verdict is some(verdict) { <Outcome verdict={verdict}/> }
     <Tooltips/>
   </main>
 }

@@ -38,6 +38,13 @@ pub fn play(move: Move) {
 
 pub fn land() { @flight = none }
 
+pub fn start_next_round() { @latest.start_next_round() }
+
+pub fn start_new_night() {
+  @latest = Night(u32(Random.below(1 << 32)))
+  @flight = none
+}
+
 task fly {
   run while @flight is not none
 

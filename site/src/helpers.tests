@@ -18,7 +18,7 @@ pub fn send_and_skip(tab: BrowserTab) {
   tab.click("Send it")
   tab.click("Skip the lap")
   wait(1600ms)
-  if not tab.is_disabled("Skip the lap") { tab.click("Skip the lap") }
+  if text_of(tab, ".report") != "The round is over." { tab.click("Skip the lap") }
 }
 
 pub fn text_of(tab: BrowserTab, selector: Str) -> Text { tab.texts(css(selector)).join(" | ") }
@@ -36,4 +36,11 @@ pub fn in_scene(tab: BrowserTab, selector: Str) -> Text {
       transform.words().list()[1].cut('.').0.to_int() else panic("a layer has a place")
     })
     .join(" on ")
+}
+
+pub fn play(tab: BrowserTab, moves: [(Str, Int)]) {
+  for (tool, room) in moves {
+    draft(tab, tool, room)
+    send_and_skip(tab)
+  }
 }

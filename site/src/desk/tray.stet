@@ -5,6 +5,7 @@ import ../rules/tiles { Kind }
 import ../scene/tubes { TilePicture }
 import ../workbench
 import ./drafts { Tool, name_of }
+import ./outcome { Onward }
 
 live purpose = match workbench.tool {
   :lay(kind) => kind.purpose
@@ -46,23 +47,7 @@ pub view Tray() {
     >
       {status()}
     </p>
-    <div class="levers">
-      <button disabled={workbench.draft is not some(:tried(_, _))} on.click={workbench.rotate()}>
-        <Icon name={icons.rotate_cw}/>"Rotate"
-      </button>
-      <button class="primary" disabled={workbench.delivery is none} on.click={workbench.send()}>
-        <Icon name={icons.wind}/>"Send it"
-      </button>
-      <button
-        class="icon"
-        aria-label="Skip the lap"
-        data-tip="Skip the lap"
-        disabled={game.flight is none}
-        on.click={game.land()}
-      >
-        <Icon name={icons.fast_forward}/>
-      </button>
-    </div>
+    if game.verdict is none { <Levers/> } else { <Onward/> }
   </section>
 }
 
@@ -76,4 +61,24 @@ view ToolButton(tool: Tool, title: Str, children: view()) {
     children()
     {title}
   </button>
+}
+
+view Levers() {
+  <div class="levers">
+    <button disabled={workbench.draft is not some(:tried(_, _))} on.click={workbench.rotate()}>
+      <Icon name={icons.rotate_cw}/>"Rotate"
+    </button>
+    <button class="primary" disabled={workbench.delivery is none} on.click={workbench.send()}>
+      <Icon name={icons.wind}/>"Send it"
+    </button>
+    <button
+      class="icon"
+      aria-label="Skip the lap"
+      data-tip="Skip the lap"
+      disabled={game.flight is none}
+      on.click={game.land()}
+    >
+      <Icon name={icons.fast_forward}/>
+    </button>
+  </div>
 }

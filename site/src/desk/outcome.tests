@@ -1,0 +1,42 @@
+import test_tabs { BrowserTab, css, wait }
+import ../helpers { in_scene, open_game, play, text_of }
+
+with test_tabs
+
+fn points(tab: BrowserTab) -> (Int, Int) {
+  (tab.count(css(".score-place .you .won")), tab.count(css(".score-place .basement .won")))
+}
+
+test "serving your order takes the round, and the next one starts afresh" {
+  tab = open_game()
+  play(tab, [("Hairpin", 103), ("Fork", 203)])
+  expect text_of(tab, "dialog h2") == "Lunch is served!" and points(tab) == (1, 0)
+  expect in_scene(tab, ".lunch") == "toast on tomato on pickle on cheese"
+  expect tab.attribute(css(".wanted-by-basement svg"), "aria-label")
+    == "toast on cheese on pickle on tomato"
+
+  tab.click(css("dialog button"))
+  expect text_of(tab, ".stamp") == "Round 2" and points(tab) == (1, 0)
+  expect text_of(tab, ".tallies li") == "Lap 1/12 | 0 crumbs | Blackout in 3 laps"
+}
+
+test "you can serve the basement by mistake, and go on after closing the verdict" {
+  tab = open_game()
+  play(tab, [("Twist", 103), ("In-tray", 402)])
+  expect text_of(tab, "dialog h2") == "Lunch for the basement" and points(tab) == (0, 1)
+  tab.press("escape")
+  tab.click("Next round")
+  expect text_of(tab, ".stamp") == "Round 2"
+}
+
+test "when the last floor goes dark, the crumbs are counted" {
+  // Only two laps are new. Yours has the tomato in place, and the basement's its toast and cheese.
+  tab = open_game()
+  play(tab, [
+    ("Bend", 105), ("Bend", 405), ("Bend", 204), ("Bend", 202), ("Fork", 305), ("Twist", 105),
+  ])
+  wait(1s)
+  expect tab.count(css(".darkness.fallen")) == 4
+  expect text_of(tab, "dialog h2") == "The basement's round, on crumbs"
+  expect text_of(tab, "dialog b") == "1 crumb | 2 crumbs"
+}
