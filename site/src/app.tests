@@ -1,9 +1,10 @@
-import test_tabs { css, open_tab, wait }
+import test_tabs { css, wait }
+import ./helpers { open_game }
 
 with test_tabs
 
 test "you lay a tile, the sandwich makes a lap, and the basement answers" {
-  tab = open_tab("/")
+  tab = open_game()
   expect tab.is_disabled("Send it")
   tab.click("Twist")
   tab.click("Room 103")
@@ -17,7 +18,7 @@ test "you lay a tile, the sandwich makes a lap, and the basement answers" {
 }
 
 test "a move that would lose a piece is shown, explained and can't be sent" {
-  tab = open_tab("/")
+  tab = open_game()
   tab.click("Wrench")
   tab.click("Room 302")
   expect tab.texts(css(".report")) == ["The sandwich would jam, going the wrong way into room 302."]

@@ -1,5 +1,7 @@
 // The night that's being played, and the laps that follow each move.
+import storage
 import ./basement/opponent { manner_in, reply }
+import ./rules/diary { Diary }
 import ./rules/lap { Lap }
 import ./rules/night { Night }
 import ./rules/position { Move }
@@ -8,7 +10,9 @@ import ./scene/trail { basement_desk, resting_place, trails, your_desk }
 // A move counts as soon as it's made, but the page shows the night as it was until the lap is over.
 pub data Flight { before: Night, move: Move, lap: Lap, duration: F64 }
 
-var latest = Night(1)
+live diary = storage.slot<Diary?>("night", none)
+
+var latest = @diary.value?.replay() else fresh_night()
 pub var flight: Flight? = none
 pub var flight_time = 0.0
 
@@ -30,6 +34,7 @@ pub live last_stop = match @latest.round.verdict() {
 pub fn play(move: Move) {
   before = copy @latest
   lap = @latest.round.play(move) else return
+  save()
 
   duration = trails(@board, before.round.position.sandwich, lap)[0].arrival_at(@last_stop)
   @flight = Flight { before, move, lap, duration }
@@ -38,12 +43,20 @@ pub fn play(move: Move) {
 
 pub fn land() { @flight = none }
 
-pub fn start_next_round() { @latest.start_next_round() }
+pub fn start_next_round() {
+  @latest.start_next_round()
+  save()
+}
 
 pub fn start_new_night() {
-  @latest = Night(u32(Random.below(1 << 32)))
+  @latest = fresh_night()
   @flight = none
+  save()
 }
+
+fn fresh_night() -> Night { Night(u32(Random.below(1 << 32))) }
+
+fn save() { @diary.set(Diary.of_night(@latest)) }
 
 task fly {
   run while @flight is not none

@@ -1,12 +1,17 @@
 // Ways to play the page, and to read it back.
-import test_tabs { BrowserTab, css, open_tab, wait }
+import test_tabs { BrowserTab, css, open_blank_tab, wait }
 
 // The sandwich starts as cheese on tomato on pickle on toast, in these tubes:
 //   401 bend   402 hairpin    403 bend
 //   301 bend   302 fork                             305 bend
 //              202 junction                         205 bend
 //              102 bend                  104 bend
-pub fn open_game() -> BrowserTab { open_tab("/") }
+pub fn open_game() -> BrowserTab {
+  tab = open_blank_tab()
+  tab.store(:local, "night", `{"seed": 1}`)
+  tab.visit("/")
+  tab
+}
 
 pub fn draft(tab: BrowserTab, tool: Str, room: Int) {
   tab.click(tool)
@@ -38,7 +43,7 @@ pub fn in_scene(tab: BrowserTab, selector: Str) -> Text {
     .join(" on ")
 }
 
-pub fn play(tab: BrowserTab, moves: [(Str, Int)]) {
+pub fn play_moves(tab: BrowserTab, moves: [(Str, Int)]) {
   for (tool, room) in moves {
     draft(tab, tool, room)
     send_and_skip(tab)

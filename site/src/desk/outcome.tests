@@ -1,5 +1,5 @@
 import test_tabs { BrowserTab, css, wait }
-import ../helpers { in_scene, open_game, play, text_of }
+import ../helpers { in_scene, open_game, play_moves, text_of }
 
 with test_tabs
 
@@ -9,7 +9,7 @@ fn points(tab: BrowserTab) -> (Int, Int) {
 
 test "serving your order takes the round, and the next one starts afresh" {
   tab = open_game()
-  play(tab, [("Hairpin", 103), ("Fork", 203)])
+  play_moves(tab, [("Hairpin", 103), ("Fork", 203)])
   expect text_of(tab, "dialog h2") == "Lunch is served!" and points(tab) == (1, 0)
   expect in_scene(tab, ".lunch") == "toast on tomato on pickle on cheese"
   expect tab.attribute(css(".wanted-by-basement svg"), "aria-label")
@@ -22,7 +22,7 @@ test "serving your order takes the round, and the next one starts afresh" {
 
 test "you can serve the basement by mistake, and go on after closing the verdict" {
   tab = open_game()
-  play(tab, [("Twist", 103), ("In-tray", 402)])
+  play_moves(tab, [("Twist", 103), ("In-tray", 402)])
   expect text_of(tab, "dialog h2") == "Lunch for the basement" and points(tab) == (0, 1)
   tab.press("escape")
   tab.click("Next round")
@@ -32,7 +32,7 @@ test "you can serve the basement by mistake, and go on after closing the verdict
 test "when the last floor goes dark, the crumbs are counted" {
   // Only two laps are new. Yours has the tomato in place, and the basement's its toast and cheese.
   tab = open_game()
-  play(tab, [
+  play_moves(tab, [
     ("Bend", 105), ("Bend", 405), ("Bend", 204), ("Bend", 202), ("Fork", 305), ("Twist", 105),
   ])
   wait(1s)

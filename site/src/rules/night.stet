@@ -21,6 +21,15 @@ pub data Night { seed: u32, earlier_winners: List<Player>, round: Round }
 
 pub fn Night.new(seed: u32) -> Night { Night { seed, earlier_winners: [], round: deal(seed, 1) } }
 
+// The start of the round that follows these, or none if they've decided the night.
+pub fn Night.after_rounds(seed: u32, winners: [Player]) -> Night? {
+  if Player.all.any(player => winners.count(winner => winner == player) >= rounds_to_win) {
+    return none
+  }
+
+  Night { seed, earlier_winners: winners, round: deal(seed, winners.size + 1) }
+}
+
 // The two orders differ, and the first move can't make either.
 fn deal(seed: u32, number: Int) -> Round {
   var rng = random.stream(seed, number)

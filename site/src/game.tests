@@ -1,0 +1,41 @@
+import json
+import test_tabs { css, open_blank_tab, wait }
+import ./helpers { draft, on_ticket, open_game, play_moves, text_of }
+import ./rules/grid { Room }
+
+with test_tabs
+
+test "a reload in the middle of a lap keeps the move, and the basement still answers" {
+  tab = open_game()
+  draft(tab, "Fork", 304)
+  tab.click("Send it")
+  wait(1s)
+  tab.reload()
+  expect on_ticket(tab, "now") == "tomato on cheese on toast on pickle"
+  wait(15s)
+  expect text_of(tab, ".tallies li").starts_with("Lap 3/12")
+}
+
+test "a reload keeps the score and the new round's order" {
+  tab = open_game()
+  play_moves(tab, [("Hairpin", 103), ("Fork", 203)])
+  tab.click(css("dialog button"))
+  order = on_ticket(tab, "order")
+  tab.reload()
+  expect on_ticket(tab, "order") == order and text_of(tab, ".stamp") == "Round 2"
+  expect tab.count(css(".you .won")) == 1
+}
+
+test "a save that's damaged, or breaks the rules, gives way to a new night" {
+  text = each(
+    "not a diary",
+    json.encode(Diary { seed: 1, earlier_winners: [:you, :you, :you] }),
+    json.encode(Diary { seed: 1, moves: [Move { room: Room.numbered(302), tile: :fork(:left) }] }),
+    json.encode(Diary { seed: 1, moves: [Move { room: Room.numbered(999), tile: :fork(:left) }] }),
+  )
+
+  tab = open_blank_tab()
+  tab.store(:local, "night", text)
+  tab.visit("/")
+  expect text_of(tab, ".tallies li").starts_with("Lap 1/12") and tab.count(css(".won")) == 0
+}

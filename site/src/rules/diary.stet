@@ -1,0 +1,23 @@
+// What's saved of a night. It's restored by playing its moves again, so a save that has been
+// damaged can't get round the rules.
+import json { Json }
+import ./night { Night }
+import ./position { Move, Player }
+
+pub data Diary { seed: u32, earlier_winners: List<Player> = [], moves: List<Move> = [] }
+pub Diary is Json
+
+pub fn Diary.of_night(night: Night) -> Diary {
+  Diary {
+    seed: night.seed,
+    earlier_winners: night.earlier_winners,
+    moves: night.round.turns.map(turn => turn.move),
+  }
+}
+
+// It's none if no night could have gone this way.
+pub fn Diary.replay(self) -> Night? {
+  var night = try Night.after_rounds(@seed, @earlier_winners)
+  for move in @moves { _ = try night.round.play(move) }
+  night
+}
