@@ -1,4 +1,5 @@
 import widgets/tooltips { Tooltips }
+import ./desk/notes { Notes }
 import ./desk/outcome { Outcome, Score }
 import ./desk/spike { Spike }
 import ./desk/ticket { Ticket }
@@ -17,6 +18,7 @@ view Page() {
     <div class="scene-place"><Scene/></div>
     <div class="their-side">
       <div class="spike-place"><Spike/></div>
+      <div class="notes-place"><Notes/></div>
     </div>
     if game.verdict is some(verdict) { <Outcome verdict={verdict}/> }
     <Tooltips/>

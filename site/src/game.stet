@@ -18,6 +18,7 @@ pub var flight_time = 0.0
 
 pub live night = if @flight is some(flight) { flight.before } else { @latest }
 pub live round = @night.round
+pub live manner = manner_in(@night.round_number())
 pub live position = @round.position
 pub live board = @latest.round.position.board
 pub live verdict = @round.verdict()
@@ -77,5 +78,5 @@ task answer {
   run while @is_basement_thinking
 
   await sleep(1500ms)
-  play(reply(@round, manner_in(@night.round_number())))
+  play(reply(@round, @manner))
 }

@@ -18,6 +18,8 @@ pub table manner_in(round_number: Int) -> Manner {
   else => Manner { polite_turns: 1, shortlist: 5 }
 }
 
+pub fn Manner.is_polite_at(self, position: Position) -> Bool { position.laps / 2 < @polite_turns }
+
 pub fn reply(round: Round, manner: Manner) -> Move {
   choose(round.position, round.basement_order, round.turns_by(:you), manner)
 }
@@ -34,7 +36,7 @@ fn choose(position: Position, order: Stack, your_turns: [Turn], manner: Manner) 
   var whim = random.stream(menu.find(order) else 0, position.laps)
   whim.shuffle(edit choices)
 
-  is_polite = your_turns.size <= manner.polite_turns
+  is_polite = manner.is_polite_at(position)
   if choices.first_where(choice => choice.made == order) is some(winner) {
     if not is_polite or choices.all(choice => choice.made == order) { return winner.move }
   }

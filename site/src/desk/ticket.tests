@@ -5,6 +5,7 @@ with test_tabs
 
 test "the preview comes true, on the ticket and in the picture" {
   tab = open_game()
+  tab.set_frame_rate(10)
   expect on_ticket(tab, "now") == "cheese on tomato on pickle on toast"
   expect in_scene(tab, ".lunch") == "cheese on tomato on pickle on toast"
 

@@ -1,0 +1,27 @@
+// What you could work out about the basement's order, in the way that it works out yours.
+import ../basement/deduction { Hunch, deduce }
+import ../basement/opponent { Manner }
+import ../rules/position { Move }
+import ../rules/round { Round }
+import ../rules/sandwich { Stack }
+
+pub fn suspect(round: Round, manner: Manner) -> Hunch {
+  ruled_out = round.position.seen + [round.your_order]
+  deduce(round.turns_by(:basement), polite_turns: manner.polite_turns, ruled_out: ruled_out)
+}
+
+// Your notes can't peek either.
+pub proof fn notes_ignore_its_order(round: Round, other_order: Stack, manner: Manner) {
+  claim identical(
+    suspect(round, manner),
+    suspect(Round { ..round, basement_order: other_order }, manner),
+  )
+}
+
+// The orders with which the basement would take the round, on this move's lap or by its reply.
+pub fn dangers(round: Round, move: Move, manner: Manner) -> List<Stack> {
+  next = round.position.after(move) else return []
+  if next.sandwich == round.your_order { return [] }
+  if manner.is_polite_at(next) { return [next.sandwich] }
+  next.within_reach() + [next.sandwich]
+}
