@@ -1,14 +1,17 @@
 import widgets/tooltips { Tooltips }
+import ./desk/handbook { Invitation }
 import ./desk/notes { Notes }
 import ./desk/outcome { Outcome, Score }
 import ./desk/spike { Spike }
+import ./desk/switches { Switches }
 import ./desk/ticket { Ticket }
 import ./desk/tray { Tray }
 import ./game
+import ./keys
 import ./scene/scene { Scene }
 
 view Page() {
-  <main class="dark">
+  <main class="dark" on.keydown={keys.press(event)}>
     <div class="your-side">
       <h1>"Lunch " <small>"for the"</small> " Basement"</h1>
       <div class="score-place"><Score/></div>
@@ -17,10 +20,12 @@ view Page() {
     </div>
     <div class="scene-place"><Scene/></div>
     <div class="their-side">
+      <div class="switches-place"><Switches/></div>
       <div class="spike-place"><Spike/></div>
       <div class="notes-place"><Notes/></div>
     </div>
     if game.verdict is some(verdict) { <Outcome verdict={verdict}/> }
+    if game.is_first_visit { <Invitation on.close={game.accept_invitation()}/> }
     <Tooltips/>
   </main>
 }

@@ -1,5 +1,5 @@
-import test_tabs { css, wait }
-import ./helpers { open_game }
+import test_tabs { css, open_tab, wait }
+import ./helpers { draft, on_ticket, open_game, text_of }
 
 with test_tabs
 
@@ -24,4 +24,62 @@ test "a move that would lose a piece is shown, explained and can't be sent" {
   expect tab.texts(css(".report")) == ["The sandwich would jam, going the wrong way into room 302."]
   expect tab.is_disabled("Send it")
   expect tab.attribute(css(".splat"), "transform") == "translate(200 150)"
+}
+
+test "a first visit opens with an invitation that shows your order, and a second doesn't" {
+  tab = open_tab("/")
+  order = tab.attribute(css("dialog svg"), "aria-label")
+  tab.click("Play for it")
+  tab.reload()
+  expect not tab.is_visible("Play for it") and order == on_ticket(tab, "order")
+}
+
+test "a move can be made from the keyboard" {
+  tab = open_game()
+  for key in ["2", "down", "up", "down", "right", "r", "r", "r", "r"] { tab.press(key) }
+  expect tab.is_focused("Room 304")
+  tab.press("s")
+  tab.press("f")
+  expect on_ticket(tab, "now") == "tomato on cheese on toast on pickle"
+}
+
+test "the key sends what's previewed, even if another room is penciled in" {
+  tab = open_game()
+  draft(tab, "Twist", 103)
+  tab.hover("Room 402")
+  previewed = on_ticket(tab, "coming")
+  expect previewed == "cheese on pickle on toast on tomato"
+  tab.press("s")
+  tab.press("f")
+  expect on_ticket(tab, "now") == previewed
+}
+
+test "the key won't send an illegal move, or one that's behind the rules" {
+  tab = open_game()
+  draft(tab, "Wrench", 302)
+  tab.press("s")
+  draft(tab, "Twist", 103)
+  tab.click("Rules")
+  tab.press("s")
+  tab.click("Back to work")
+  expect tab.is_disabled("Skip the lap") and not tab.is_disabled("Send it")
+}
+
+test "a new night that's started in the middle of a turn leaves nothing of the old one" {
+  tab = open_game()
+  draft(tab, "Twist", 103)
+  tab.click("Send it")
+  if each(true, false) { tab.click("Skip the lap") }
+  tab.click("New night")
+  tab.click("Start over")
+  wait(10s)
+  expect text_of(tab, ".tallies li").starts_with("Lap 1/12") and tab.count(css(".warm")) == 0
+  expect tab.attribute("Room 103", "aria-description") == "bare ducts"
+}
+
+test "random clicks and reloads never break the page" {
+  set_time_limit(180s)
+  tab = open_game()
+  tab.set_frame_rate(10)
+  tab.run_random_steps(80)
 }

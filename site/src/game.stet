@@ -13,6 +13,7 @@ pub data Flight { before: Night, move: Move, lap: Lap, duration: F64 }
 live diary = storage.slot<Diary?>("night", none)
 
 var latest = @diary.value?.replay() else fresh_night()
+pub var is_first_visit = @diary.value is none
 pub var flight: Flight? = none
 pub var flight_time = 0.0
 
@@ -43,6 +44,11 @@ pub fn play(move: Move) {
 }
 
 pub fn land() { @flight = none }
+
+pub fn accept_invitation() {
+  @is_first_visit = false
+  save()
+}
 
 pub fn start_next_round() {
   @latest.start_next_round()

@@ -1,7 +1,7 @@
 // A button over each office.
 import ../desk/drafts { describe_tile }
 import ../game
-import ../rules/grid { Room, offices }
+import ../rules/grid { Room, inlet, offices }
 import ../workbench
 
 pub view Rooms() {
@@ -17,6 +17,7 @@ view RoomButton(room: Room) {
   <button
     id="room-{room.number()}"
     class="plain"
+    tabindex={if room == (workbench.penciled else inlet) { 0 } else { -1 }}
     class.drafted={is_drafted}
     class.refused={is_drafted and workbench.delivery is none}
     class.warm={warm_room == room}

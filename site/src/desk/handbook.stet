@@ -1,0 +1,83 @@
+// The invitation that a first visit opens with, and the rules in full.
+import widgets/dialog
+import widgets/shortcuts
+import ../basement/story
+import ../game
+import ../keys
+import ../rules/tiles { Kind }
+import ../scene/fillings { StackPicture }
+import ../scene/tubes { TilePicture }
+import ./spike { Paper }
+
+pub view Invitation(on.close) {
+  <dialog.Dialog class="invitation" aria-label="An invitation" on.close={on.close()}>
+    <div class="contents">
+      <h2>"A slip drops out of the tube."</h2>
+      <Paper heading="Re: lunch">"{story.greeting(1)}"</Paper>
+      <div class="goal">
+        <StackPicture stack={game.round.your_order} gap={16.0}/>
+        <p>
+          <strong>"This is your secret order."</strong>
+          " Get the sandwich past your desk stacked exactly like this, before the basement gets its own."
+        </p>
+      </div>
+      <ol>
+        <li>
+          "Pick a tile, and try it in a room. The colored strands show where each layer will go."
+        </li>
+        <li>"When you like the preview, send it round."</li>
+        <li>"The basement moves next. It's watching what you make."</li>
+      </ol>
+      <button class="primary" on.click={on.close()}>"Play for it"</button>
+    </div>
+  </dialog.Dialog>
+}
+
+pub view Handbook(on.close) {
+  <dialog.Dialog class="handbook" aria-label="Staff handbook" on.close={on.close()}>
+    <div class="contents">
+      <h2 tabindex="-1" autofocus>"Staff handbook"</h2>
+      <Rules/>
+      <ul class="tiles">
+        for kind in Kind.all {
+          <li>
+            <svg viewBox="-50 -50 100 100" aria-hidden="true">
+              <TilePicture tile={kind.sample}/>
+            </svg>
+            <p><strong>"{kind.title}."</strong> " {kind.purpose}"</p>
+          </li>
+        }
+      </ul>
+      <details>
+        <summary>"Keys"</summary>
+        <shortcuts.Sheet commands={keys.commands}/>
+      </details>
+      <button class="primary" on.click={on.close()}>"Back to work"</button>
+    </div>
+  </dialog.Dialog>
+}
+
+view Rules() {
+  <p>
+    <strong>"Lunch."</strong>
+    " Take turns laying a tile, in an empty room or over an old one, or rotating one. The sandwich then makes a lap,"
+    " and stays as that lap left it. If it's exactly someone's order, they take the round, whoever moved."
+    " Three rounds take the night. Toast counts as a filling. There was a memo."
+  </p>
+  <p>
+    <strong>"Tubes."</strong>
+    " Pieces go straight through empty rooms, and thin ones fly faster. The return pipe catches whatever"
+    " leaves by the sides or the bottom, and piles it up as a junction would. A move is legal only if every"
+    " piece gets home. The tile that was just worked on is too warm to touch."
+  </p>
+  <p>
+    <strong>"Lights."</strong>
+    " A floor goes dark every three laps. You can rotate a tile there by feel, but you can't lay one."
+  </p>
+  <p>
+    <strong>"Crumbs."</strong>
+    " Each of your laps earns a crumb for each layer that's where you want it, unless that sandwich has"
+    " been round before. If all four floors go dark, the most crumbs take the round, and a tie is yours."
+    " But the basement learns your order from what you make, so it can pay to bluff."
+  </p>
+}

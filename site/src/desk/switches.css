@@ -1,0 +1,1 @@
+nav { display: flex; justify-content: end; gap: 0.25rem }

@@ -1,0 +1,47 @@
+// The keyboard.
+import widgets/shortcuts { Command }
+import ./desk/drafts { Tool }
+import ./game
+import ./rules/grid { Heading, inlet }
+import ./workbench
+
+pub type Request = pick(Tool) | step(Heading) | rotate | send | erase | skip
+
+pub const commands: List<Command<Request>> = [
+  Command { id: :pick(:lay(:hairpin)), label: "Hairpin", keys: "1" },
+  Command { id: :pick(:lay(:fork)), label: "Fork", keys: "2" },
+  Command { id: :pick(:lay(:junction)), label: "Junction", keys: "3" },
+  Command { id: :pick(:lay(:bend)), label: "Bend", keys: "4" },
+  Command { id: :pick(:lay(:twist)), label: "Twist", keys: "5" },
+  Command { id: :pick(:lay(:in_tray)), label: "In-tray", keys: "6" },
+  Command { id: :pick(:wrench), label: "Wrench", keys: "7" },
+  Command { id: :step(:up), label: "Room above", keys: "up" },
+  Command { id: :step(:down), label: "Room below", keys: "down" },
+  Command { id: :step(:left), label: "Room to the left", keys: "left" },
+  Command { id: :step(:right), label: "Room to the right", keys: "right" },
+  Command { id: :rotate, label: "Rotate", keys: "r" },
+  Command { id: :send, label: "Send it", keys: "s" },
+  Command { id: :skip, label: "Skip the lap", keys: "f" },
+  Command { id: :erase, label: "Put the tile back", keys: "escape" },
+]
+
+var listener = shortcuts.Listener()
+
+pub fn press(event: KeyEvent) {
+  request = @listener.press(event, commands) else return
+  match request {
+    :pick(tool) => workbench.pick(tool)
+    :step(heading) => step(heading)
+    :rotate => workbench.rotate()
+    :send => workbench.send()
+    :erase => workbench.erase()
+    :skip => game.land()
+  }
+}
+
+fn step(heading: Heading) {
+  room = workbench.room?.next(heading) else inlet
+  if not room.is_office() { return }
+  workbench.press(room)
+  Window.focus("room-{room.number()}")
+}
