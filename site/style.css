@@ -29,3 +29,8 @@ dialog {
   background: var(--panel);
   color: var(--moonlight);
 }
+
+/* The side panels grow with the building on a large screen. */
+@media (width >= 1700px) and (height >= 900px) {
+  html { font-size: 125% }
+}

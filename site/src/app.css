@@ -15,3 +15,24 @@ main {
 
 h1 { margin: 0; font: bold 1.45rem / 2.25rem var(--font-heading); color: var(--cheese); white-space: nowrap }
 h1 small { font-size: 0.62em; font-style: italic; font-weight: normal; color: var(--moonlight) }
+
+/* On a tablet, the slips and the notes go under the rest. */
+@media (width < 1080px) {
+  main { grid-template-columns: 19rem minmax(0, 42rem) }
+  .their-side { display: grid; grid-column: 1 / -1; grid-template-columns: 1fr 21rem; height: auto }
+  .spike-place { height: 19rem }
+  .switches-place { grid-area: 2 / 1 / auto / -1 }
+}
+
+/* On a phone, all that a move needs is together, under the newest slip. */
+@media (width < 720px) {
+  main { grid-template-columns: minmax(0, 30rem); gap: 0.4rem; padding: 0.4rem }
+  .your-side, .their-side { display: contents }
+  h1 { text-align: center }
+  .spike-place { order: 1; height: 8.5rem }
+  .ticket-place { order: 2 }
+  .scene-place { order: 3 }
+  .tray-place { order: 4 }
+  .notes-place { order: 5 }
+  .switches-place { order: 6; grid-area: auto; justify-self: center }
+}

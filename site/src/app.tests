@@ -83,3 +83,14 @@ test "random clicks and reloads never break the page" {
   tab.set_frame_rate(10)
   tab.run_random_steps(80)
 }
+
+test "the page fits a phone, a tablet and a laptop, with each room's button over its room" {
+  set_time_limit(120s)
+  tab = open_game()
+  for width in [340, 800, 1280] {
+    tab.resize(width, 720)
+    expect not tab.overflows_horizontally(css("html"))
+    (button, room) = (tab.bounding_box("Room 105"), tab.bounding_box(css("#office-105")))
+    expect (button.x - room.x).abs() < 3.0 and (button.y - room.y).abs() < 4.0
+  }
+}

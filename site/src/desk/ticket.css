@@ -15,3 +15,10 @@ figcaption { justify-self: center; margin: 0; font-size: 0.8rem; font-weight: 60
 
 .tallies { display: flex; justify-content: space-between; margin: 0; padding: 0.35rem 0 0; border-top: 1px dashed #b8a378; list-style: none; font-size: 0.78rem }
 .tallies li { margin: 0 }
+
+@media (width < 720px) {
+  .ticket { padding-top: 0.3rem }
+  .stacks { max-width: 15rem }
+  figure { padding-inline: 0.7rem }
+  .appraisal { margin: 0.1rem 0 }
+}

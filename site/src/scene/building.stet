@@ -31,6 +31,7 @@ view Office(room: Room) {
 
   <g transform="translate({middle.x} {middle.y})">
     <rect
+      id="office-{room.number()}"
       class="room"
       class.alternate={(room.column + room.row) % 2 == 0}
       x="-49"
