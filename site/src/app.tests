@@ -94,3 +94,14 @@ test "the page fits a phone, a tablet and a laptop, with each room's button over
     expect (button.x - room.x).abs() < 3.0 and (button.y - room.y).abs() < 4.0
   }
 }
+
+test "a second click on a room rotates its tile, unless the tool has changed in between" {
+  tab = open_game()
+  draft(tab, "Twist", 103)
+  draft(tab, "Hairpin", 103)
+  expect on_ticket(tab, "coming") == "toast on cheese on tomato on pickle"
+  tab.click("Room 103")
+  expect on_ticket(tab, "coming") == "pickle on tomato on cheese on toast"
+  tab.click("Rotate")
+  expect on_ticket(tab, "coming") == "toast on cheese on tomato on pickle"
+}

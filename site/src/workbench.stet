@@ -5,8 +5,10 @@ import ./rules/grid { Room }
 
 pub var tool = Tool.lay(:hairpin)
 pub var penciled: Room? = none
-var turns: Size = 0
 var hovered: Room? = none
+
+// How often the penciled tile has been rotated. It's none until a room is pressed with this tool.
+var turns: Size? = none
 
 pub live room = if game.is_your_turn {
   if @hovered is not none { @hovered } else { @penciled }
@@ -14,31 +16,31 @@ pub live room = if game.is_your_turn {
   none
 }
 
-// The page previews this draft and sends this draft, so the two can't differ.
-pub live draft =
-  @room.map(it => draft_for(game.position, @tool, it, if it == @penciled { @turns } else { 0 }))
+live shown_turns = if @room == @penciled { @turns else 0 } else { 0 }
 
+// The page previews this draft and sends this draft, so the two can't differ.
+pub live draft = @room.map(it => draft_for(game.position, @tool, it, @shown_turns))
 pub live delivery = if @draft is some(:tried(_, lap)) { lap.delivery() } else { none }
 
 pub fn pick(chosen: Tool) {
   @tool = chosen
-  @turns = 0
+  @turns = none
 }
 
 pub fn hover(over: Room?) { @hovered = over }
 
-// Pressing the penciled room again rotates its tile.
+// Pressing a room for the second time with the same tool rotates its tile.
 pub fn press(pressed: Room) {
-  if not game.is_your_turn { return }
-  @turns = if @penciled == pressed { @turns + 1 } else { 0 }
-  @penciled = pressed
-  @hovered = none
+  pencil(pressed, if @penciled == pressed and @turns is some(turns) { turns + 1 } else { 0 })
 }
 
-pub fn rotate() {
-  shown = @room else return
-  if @penciled != shown { press(shown) }
-  press(shown)
+pub fn rotate() { pencil(@room else return, @shown_turns + 1) }
+
+fn pencil(chosen: Room, quarter_turns: Size) {
+  if not game.is_your_turn { return }
+  @penciled = chosen
+  @turns = quarter_turns
+  @hovered = none
 }
 
 pub fn erase() {

@@ -23,7 +23,7 @@ pub view Invitation(on.close) {
       </div>
       <ol>
         <li>
-          "Pick a tile, and try it in a room. The colored strands show where each layer will go."
+          "Pick a tile, and click a room to try it. The colored strands show where each layer will go."
         </li>
         <li>"When you like the preview, send it round."</li>
         <li>"The basement moves next. It's watching what you make."</li>
@@ -69,6 +69,12 @@ view Rules() {
     " Pieces go straight through empty rooms, and thin ones fly faster. The return pipe catches whatever"
     " leaves by the sides or the bottom, and piles it up as a junction would. A move is legal only if every"
     " piece gets home. The tile that was just worked on is too warm to touch."
+  </p>
+  <p>
+    <strong>"Small print."</strong>
+    " A hairpin, a twist or an in-tray works along one of its tubes, and lets pieces cross by the other."
+    " A lone slice goes straight through a fork. The basement is too polite to go for the win on its"
+    " first move, or on its second in rounds 1 and 2."
   </p>
   <p>
     <strong>"Lights."</strong>

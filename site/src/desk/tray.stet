@@ -39,7 +39,13 @@ pub view Tray() {
         <span class="wrench"><Icon name={icons.wrench}/></span>
       </ToolButton>
     </div>
-    <p class="purpose">{@purpose}</p>
+    <p class="purpose">
+      if workbench.delivery is not none and workbench.room != workbench.penciled {
+        "Click the room to pencil it in."
+      } else {
+        "{@purpose}"
+      }
+    </p>
     <p
       class="report"
       class.refused={workbench.draft is not none and workbench.delivery is none}
