@@ -1,3 +1,7 @@
+/* A tile's tubes are pale, except where the route runs through them. */
+.laid { --bore: #edf3f4; --wall: #6f8ea6 }
+.route { fill: none; stroke: #2a3457; stroke-width: 22.5; stroke-linejoin: round }
+
 .cap { stroke: var(--brass); stroke-width: 8; stroke-linecap: round }
 .door { font: bold 11px var(--font-typed); fill: var(--ink); opacity: 0.65 }
 .drum { fill: #2a3457; stroke: #b9812a; stroke-width: 5 }

@@ -11,25 +11,29 @@ const return_pipe = "M50 30V420q0 30 30 30H320q30 0 30 30v20M650 30V420q0 30-30 
 const fixed_path = return_pipe + fixed_tubes.map(tube => tube.path()).join("")
 
 pub view Plumbing(board: Board, lap: Lap) {
-  <Tube path={fixed_path + ducts_in_use(board, lap)}/>
+  route = route_of(board, lap)
+
+  <Tube path={fixed_path + route}/>
   <path class="cap" d="M36 28h28M636 28h28"/>
   <circle class="drum" cx="350" cy="455" r="27"/>
   for room in offices key room.number() {
     tile = board.at(room) else continue
     middle = middle_of(room)
-    <g transform="translate({middle.x} {middle.y})">
+    <g class="laid" transform="translate({middle.x} {middle.y})">
       <TilePicture tile={tile}/>
       <text class="door" x="-44" y="-34">"{room.number()}"</text>
     </g>
   }
+
+  <path class="route" d={route}/>
 }
 
-fn ducts_in_use(board: Board, lap: Lap) -> Text {
+fn route_of(board: Board, lap: Lap) -> Text {
   var path = ""
   for leg in lap.legs {
     room = leg.entering.room
-    if room.is_office() and board.at(room) is not none { continue }
-    path += through_room(middle_of(room), none, leg.entering.heading, leg.leaving.heading).path()
+    (way_in, way_out) = (leg.entering.heading, leg.leaving.heading)
+    path += through_room(middle_of(room), board.at(room), way_in, way_out).path()
   }
 
   path
