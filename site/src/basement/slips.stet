@@ -13,19 +13,22 @@ data Guess { filling: Filling, level: Int }
 const guesses: List<Guess> =
   [3, 0, 2, 1].flat_map(level => Filling.all.map(filling => Guess { filling, level }))
 
-pub fn deductions(round: Round) -> List<Deduction> { deductions_from(round.turns_by(:you)) }
-
-pub proof fn deductions_ignore_your_order(round: Round, other_order: Stack) {
-  claim deductions(round) == deductions(Round { ..round, your_order: other_order })
+pub fn deductions(round: Round, round_number: Int) -> List<Deduction> {
+  deductions_from(round.turns_by(:you), round_number: round_number)
 }
 
-fn deductions_from(your_turns: [Turn]) -> List<Deduction> {
+pub proof fn deductions_ignore_your_order(round: Round, number: Int, other_order: Stack) {
+  claim deductions(round, number) == deductions(Round { ..round, your_order: other_order }, number)
+}
+
+fn deductions_from(your_turns: [Turn], round_number: Int = 1) -> List<Deduction> {
   var sent = List<Deduction>(), standing = List<Guess>()
   for index, turn in your_turns {
     hunch = deduce(your_turns[..index + 1])
     kind = turn.move.tile.kind()
     earlier_uses = your_turns[..index].count(earlier => earlier.move.tile.kind() == kind)
-    remark = retract(edit standing, hunch) else remark_on(kind, earlier_uses % 2 == 1)
+    remark =
+      retract(edit standing, hunch) else remark_on(kind, (earlier_uses + round_number - 1) % 3)
     (guess, certainty) = venture(edit standing, hunch)
     sent.push(Deduction { remark, guess, certainty })
   }
@@ -72,17 +75,23 @@ fn Guess.words(self) -> Text {
   "the {@filling.name} {places[@level]}"
 }
 
-table remark_on(kind: Kind, is_repeat: Bool) -> Str {
-  :hairpin  | false => "A hairpin. Nobody turns over a sandwich they're happy with."
-  :hairpin  | true  => "We heard that hairpin from here."
-  :fork     | false => "A fork. You pick at things. It's in your file."
-  :fork     | true  => "Another fork. For a sandwich. Noted."
-  :junction | false => "A junction. You like everyone to arrive together."
-  :junction | true  => "That junction has been minuted."
-  :bend     | false => "A bend. You come at things sideways."
-  :bend     | true  => "The scenic route. We used to take it too."
-  :twist    | false => "A twist. Such a small, telling adjustment."
-  :twist    | true  => "Miss Okafor had you down for another twist."
-  :in_tray  | false => "The in-tray. You'll go far in this company."
-  :in_tray  | true  => "Pending. Yes. We know how that feels."
+table remark_on(kind: Kind, variation: Int) -> Str {
+  :hairpin  | 0 => "A hairpin. Nobody turns over a sandwich they're happy with."
+  :hairpin  | 1 => "We heard that hairpin from here."
+  :hairpin  | _ => "Upside down. Management tried that with the sales chart."
+  :fork     | 0 => "A fork. You pick at things. It's in your file."
+  :fork     | 1 => "A fork. For a sandwich. Noted."
+  :fork     | _ => "Taking a little off the top. Were you in Accounts?"
+  :junction | 0 => "A junction. You like everyone to arrive together."
+  :junction | 1 => "That junction has been entered in the minutes."
+  :junction | _ => "A merger. We never cared for those."
+  :bend     | 0 => "A bend. You come at things sideways."
+  :bend     | 1 => "The scenic route. We used to take it too."
+  :bend     | _ => "Round the bend. It happens to all of us."
+  :twist    | 0 => "A twist. Such a small, telling adjustment."
+  :twist    | 1 => "Miss Okafor had you down for a twist."
+  :twist    | _ => "A reshuffle at the top. It changes less than you'd hope."
+  :in_tray  | 0 => "The in-tray. You'll go far in this company."
+  :in_tray  | 1 => "Pending. Yes. We know how that feels."
+  :in_tray  | _ => "By all means keep it waiting. It's used to that."
 }

@@ -11,7 +11,7 @@ fn slips_for(round: Round, round_number: Int) -> List<Slip> {
   var slips: List<Slip> = [
     Slip { heading: "Round {round_number}", words: story.greeting(round_number) },
   ]
-  deduced = deductions(round)
+  deduced = deductions(round, round_number)
 
   // The lap that ends a round gets a verdict instead.
   laps = round.position.laps - Int(round.verdict() is not none)
