@@ -9,9 +9,17 @@ import ./desk/tray { Tray }
 import ./game
 import ./keys
 import ./scene/scene { Scene }
+import ./sound
 
 view Page() {
-  <main class="dark" on.keydown={keys.press(event)}>
+  <main
+    class="dark"
+    on.click={sound.wake()}
+    on.keydown={
+      sound.wake()
+      keys.press(event)
+    }
+  >
     <div class="your-side">
       <h1>"Lunch " <small>"for the"</small> " Basement"</h1>
       <div class="score-place"><Score/></div>

@@ -105,3 +105,11 @@ test "a second click on a room rotates its tile, unless the tool has changed in 
   tab.click("Rotate")
   expect on_ticket(tab, "coming") == "toast on cheese on tomato on pickle"
 }
+
+test "the sound stays off once it has been turned off" {
+  tab = open_game()
+  expect tab.attribute("Sound", "aria-pressed") == "true"
+  tab.click("Sound")
+  tab.reload()
+  expect tab.attribute("Sound", "aria-pressed") == "false"
+}

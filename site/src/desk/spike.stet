@@ -36,7 +36,7 @@ fn slips_for(round: Round, round_number: Int) -> List<Slip> {
   slips
 }
 
-pub live received = slips_for(game.round, game.night.round_number())
+live received = slips_for(game.round, game.night.round_number())
 
 pub view Spike() {
   <section

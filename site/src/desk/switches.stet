@@ -2,6 +2,7 @@
 import icons { Icon }
 import widgets/dialog
 import ../game
+import ../sound
 import ../workbench
 import ./handbook { Handbook }
 
@@ -26,6 +27,15 @@ pub view Switches() {
       <Icon name={icons.book_open}/>"Rules"
     </button>
     <button class="ghost" on.click={start_over()}><Icon name={icons.moon}/>"New night"</button>
+    <button
+      class="ghost icon"
+      aria-label="Sound"
+      data-tip="Sound"
+      aria-pressed={sound.is_on}
+      on.click={sound.toggle()}
+    >
+      <Icon name={if sound.is_on { icons.volume_2 } else { icons.volume_x }}/>
+    </button>
   </nav>
   if @is_reading { <Handbook on.close={@is_reading = false}/> }
   <dialog.ConfirmDialog/>

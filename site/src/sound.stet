@@ -1,0 +1,74 @@
+// The building's noises, which are all synthesized.
+import browser
+import storage
+import ./game
+import ./rules/position { laps_per_floor }
+
+live setting = storage.slot("sound", true)
+pub live is_on = @setting.value
+
+var audio: AudioContext? = none
+
+pub fn toggle() { @setting.set(not @is_on) }
+
+// A browser allows sound only after a click or a key press, so each of those calls this.
+pub fn wake() {
+  if @audio is none and @is_on and window.supports("AudioContext") { @audio = AudioContext() }
+}
+
+live is_blowing = game.flight is not none
+live laps = game.position.laps
+
+task sigh {
+  run while @is_blowing
+
+  // A cluster of clashing, falling tones passes for a rush of air.
+  for voice in 0..14 {
+    pitch = 170.0 + F64(voice * voice) * 3.7
+    tone(pitch, volume: 0.011, swell: 0.3, length: 2.2, fall: 0.45)
+  }
+}
+
+task announce {
+  restart on @laps
+
+  if @laps == 0 { return }
+  if @laps % laps_per_floor == 0 { tone(90.0, volume: 0.3, length: 0.5, fall: 0.4) }
+  match game.verdict?.winner() {
+    some(:you) => chime([523.3, 659.3, 784.0, 1046.5])
+    some(:basement) => chime([392.0, 311.1, 261.6, 196.0])
+    none => if game.is_basement_thinking { chime([1568.0]) }
+  }
+}
+
+fn chime(pitches: [F64]) {
+  for index, pitch in pitches { tone(pitch, delay: F64(index) * 0.14) }
+}
+
+// Times are in seconds, and the pitch ends at `fall` times what it began as.
+fn tone(
+  pitch: F64,
+  volume: F64 = 0.07,
+  delay: F64 = 0.0,
+  swell: F64 = 0.01,
+  length: F64 = 0.9,
+  fall: F64 = 1.0,
+) {
+  if not @is_on { return }
+  context = @audio else return
+  start = context.current_time + delay
+
+  source = OscillatorNode(context, type: :triangle)
+  source.frequency.set_value_at_time(pitch, start)
+  source.frequency.exponential_ramp_to_value_at_time(pitch * fall, start + length)
+
+  loudness = GainNode(context)
+  loudness.gain.set_value_at_time(0.0, start)
+  loudness.gain.linear_ramp_to_value_at_time(volume, start + swell)
+  loudness.gain.exponential_ramp_to_value_at_time(0.0001, start + length)
+
+  source.connect(loudness)
+  loudness.connect(context.destination)
+  source.start(start)
+  source.stop(start + length)
+}
