@@ -1,5 +1,5 @@
 import test_tabs { css, open_tab, wait }
-import ./helpers { draft, on_ticket, open_game, text_of }
+import ./helpers { draft, on_ticket, open_game, play_moves, text_of }
 
 with test_tabs
 
@@ -106,8 +106,12 @@ test "a second click on a room rotates its tile, unless the tool has changed in 
   expect on_ticket(tab, "coming") == "toast on cheese on tomato on pickle"
 }
 
-test "the sound stays off once it has been turned off" {
+test "a round can be played with sound, which stays off once it has been turned off" {
+  set_time_limit(120s)
   tab = open_game()
+  tab.click("Sound")
+  play_moves(tab, [("Hairpin", 103), ("Fork", 203)])
+  tab.click(css("dialog button"))
   expect tab.attribute("Sound", "aria-pressed") == "true"
   tab.click("Sound")
   tab.reload()

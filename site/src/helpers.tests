@@ -9,6 +9,9 @@ import test_tabs { BrowserTab, css, open_blank_tab, wait }
 pub fn open_game() -> BrowserTab {
   tab = open_blank_tab()
   tab.store(:local, "night", `{"seed": 1}`)
+
+  // With the sound on, a test needs Chromium, which is slower than the simulated browser.
+  tab.store(:local, "sound", "false")
   tab.visit("/")
   tab
 }
