@@ -68,6 +68,16 @@ fn save() { @diary.set(Diary.of_night(@latest)) }
 task fly {
   run while @flight is not none
 
+  if Window.matches_media("(prefers-reduced-motion: reduce)") {
+    await sleep(2s)
+  } else {
+    await animate()
+  }
+
+  land()
+}
+
+fn animate() {
   var last_frame = await Window.next_frame()
   while @flight_time < (@flight?.duration else 0.0) {
     now = await Window.next_frame()
@@ -76,8 +86,6 @@ task fly {
     @flight_time += min(now - last_frame, 100.0)
     last_frame = now
   }
-
-  land()
 }
 
 task answer {

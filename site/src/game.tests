@@ -1,5 +1,5 @@
 import json
-import test_tabs { css, open_blank_tab, wait }
+import test_tabs { becomes_true, css, open_blank_tab, wait }
 import ./helpers { draft, on_ticket, open_game, play_moves, text_of }
 import ./rules/grid { Room }
 
@@ -38,4 +38,17 @@ test "a save that's damaged, or breaks the rules, gives way to a new night" {
   tab.store(:local, "night", text)
   tab.visit("/")
   expect text_of(tab, ".tallies li").starts_with("Lap 1/12") and tab.count(css(".won")) == 0
+}
+
+test "the sandwich flies, unless less motion has been asked for" {
+  is_reduced = each(false, true)
+  tab = open_game()
+  tab.set_reduced_motion(is_reduced)
+  pickle = css(".lunch [data-filling=pickle]")
+  at_rest = tab.attribute(pickle, "transform")
+  draft(tab, "Fork", 304)
+  tab.click("Send it")
+  wait(1s)
+  expect (tab.attribute(pickle, "transform") == at_rest) == is_reduced
+  expect becomes_true(8s, () => on_ticket(tab, "now") == "tomato on cheese on toast on pickle")
 }
