@@ -23,6 +23,7 @@ test "a move that would lose a piece is shown, explained and can't be sent" {
   tab.click("Room 302")
   expect tab.texts(css(".report")) == ["The sandwich would jam, going the wrong way into room 302."]
   expect tab.is_disabled("Send it")
+  expect text_of(tab, ".appraisal") == "That move can't be sent."
   expect tab.attribute(css(".splat"), "transform") == "translate(200 150)"
 }
 

@@ -1,6 +1,6 @@
 // The tubes as they run through the building, with the strands that show where each layer goes.
 import ../rules/board { Board }
-import ../rules/grid { offices }
+import ../rules/grid { home, offices }
 import ../rules/lap { Lap }
 import ./fillings { Slice, layer_gap }
 import ./track { middle_of, path_through, through_room }
@@ -15,7 +15,6 @@ pub view Plumbing(board: Board, lap: Lap) {
 
   <Tube path={fixed_path + route}/>
   <path class="cap" d="M36 28h28M636 28h28"/>
-  <circle class="drum" cx="350" cy="455" r="27"/>
   for room in offices key room.number() {
     tile = board.at(room) else continue
     middle = middle_of(room)
@@ -26,6 +25,10 @@ pub view Plumbing(board: Board, lap: Lap) {
   }
 
   <path class="route" d={route}/>
+  for room in offices + [home.next(:up)] key room.number() {
+    if board.at(room) is not some(:junction(_)) or not lap.visits(room) { continue }
+    <circle class="drum" cx={middle_of(room).x} cy={middle_of(room).y} r="25"/>
+  }
 }
 
 fn route_of(board: Board, lap: Lap) -> Text {
