@@ -118,3 +118,13 @@ test "a round can be played with sound, which stays off once it has been turned 
   tab.reload()
   expect tab.attribute("Sound", "aria-pressed") == "false"
 }
+
+test "the strands show the drafted move, and go back when it's erased" {
+  tab = open_game()
+
+  // This fork sends the pickle alone down the right-hand return pipe.
+  draft(tab, "Fork", 304)
+  expect tab.attribute(css(".strand[d*='650.0,400.0']"), "class") == "strand pickle"
+  tab.press("escape")
+  expect tab.count(css(".strand[d*='650.0,400.0']")) == 0 and tab.count(css(".strand")) == 4
+}

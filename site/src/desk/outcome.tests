@@ -1,5 +1,10 @@
+import json
 import test_tabs { BrowserTab, css, wait }
+import ../basement/opponent { manner_in, reply }
 import ../helpers { in_scene, open_game, play_moves, text_of }
+import ../rules/diary { Diary }
+import ../rules/night { Night }
+import ../rules/sandwich { crumbs_for }
 
 with test_tabs
 
@@ -39,4 +44,40 @@ test "when the last floor goes dark, the crumbs are counted" {
   expect tab.count(css(".darkness.fallen")) == 4
   expect text_of(tab, "dialog h2") == "The basement's round, on crumbs"
   expect text_of(tab, "dialog b") == "1 crumb | 2 crumbs"
+}
+
+// A night that went to a fifth round, in which you made whatever earned the most crumbs.
+fn night_taken_by(champion: Player) -> Night {
+  for seed in 0..30 {
+    var night =
+      Night.after_rounds(u32(seed), [:you, :basement, :basement, :you]) else panic("two all")
+    while night.round.verdict() is none {
+      round = copy night.round
+      best = round.position.choices()
+          .max_by(it => crumbs_for(it.made, round.your_order, round.position.seen))
+        else panic("no legal move")
+      _ = night.round.play(
+        if round.position.mover() == :you { best.move } else { reply(round, manner_in(5)) }
+      )
+    }
+
+    if night.champion() == champion { return night }
+  }
+
+  panic("either player can win a last round")
+}
+
+test "the third round won ends the night, and another night can be started" {
+  (champion, title, score) = each(
+    (Player.you, "You take the night!", (3, 2)),
+    (Player.basement, "The basement takes the night", (2, 3)),
+  )
+
+  tab = open_game()
+  tab.store(:local, "night", json.encode(Diary.of_night(night_taken_by(champion))))
+  tab.reload()
+  wait(1s)
+  expect text_of(tab, "dialog h2") == title and points(tab) == score
+  tab.click(css("dialog button", text: "Work late again"))
+  expect text_of(tab, ".stamp") == "Round 1" and points(tab) == (0, 0)
 }

@@ -21,3 +21,14 @@ test "a deduction arrives after each of your laps, and a floor goes dark after t
   draft(tab, "Wrench", 405)
   expect not tab.is_disabled("Send it")
 }
+
+test "each slip guesses from the moves so far, and not from your real order" {
+  // You want toast on tomato on pickle on cheese. But you make pickle on tomato on cheese on toast,
+  // and then tomato on cheese on pickle on toast.
+  tab = open_game()
+  helpers.play_moves(tab, [("Fork", 201), ("Fork", 403)])
+  expect tab.texts(css(".pink p")) == [
+    "We said the pickle on top. Kindly shred that. You want the cheese second from the bottom, don't you.",
+    "A fork. You pick at things. It's in your file. You want the pickle on top, don't you.",
+  ]
+}

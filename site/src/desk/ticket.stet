@@ -8,7 +8,7 @@ import ../workbench
 live coming = if game.flight is some(flight) { flight.lap.delivery() } else { workbench.delivery }
 
 fn appraisal() -> Text {
-  if workbench.draft is some(_) and @coming is none { return "That move can't be sent." }
+  if workbench.draft is not none and @coming is none { return "That move can't be sent." }
   made = @coming else return if game.is_your_turn { "Try a room to preview the lap." } else { "" }
   order = game.round.your_order
   if made == order { return "That's your order!" }
