@@ -10,10 +10,20 @@ main {
 
 .your-side { display: grid; gap: 0.75rem }
 
-.their-side { display: flex; flex-direction: column; gap: 0.5rem; height: max(36rem, 100dvh - 1.5rem) }
+.their-side {
+  display: flex;
+  flex-direction: column;
+  gap: 0.5rem;
+  height: max(36rem, 100dvh - 1.5rem);
+}
 .spike-place { flex: 1; min-height: 0 }
 
-h1 { margin: 0; font: bold 1.45rem / 2.25rem var(--font-heading); color: var(--cheese); white-space: nowrap }
+h1 {
+  margin: 0;
+  font: bold 1.45rem / 2.25rem var(--font-heading);
+  color: var(--cheese);
+  white-space: nowrap;
+}
 h1 small { font-size: 0.62em; font-style: italic; font-weight: normal; color: var(--moonlight) }
 
 /* On a tablet, the slips and the notes go under the rest. */

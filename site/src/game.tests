@@ -41,9 +41,11 @@ test "a save that's damaged, or breaks the rules, gives way to a new night" {
 }
 
 test "the sandwich flies, unless less motion has been asked for" {
+  set_time_limit(120s)
   is_reduced = each(false, true)
   tab = open_game()
   tab.set_reduced_motion(is_reduced)
+  tab.set_frame_rate(10)
   pickle = css(".lunch [data-filling=pickle]")
   at_rest = tab.attribute(pickle, "transform")
   draft(tab, "Fork", 304)

@@ -9,5 +9,11 @@ strong, li::marker { color: var(--cheese); font-weight: bold }
 
 .goal { display: grid; grid-template-columns: 5.5rem 1fr; align-items: center; gap: 1rem }
 
-.tiles { display: grid; grid-template-columns: repeat(auto-fit, minmax(12rem, 1fr)); gap: 0.75rem; padding: 0; font-size: 0.82rem }
+.tiles {
+  display: grid;
+  grid-template-columns: repeat(auto-fit, minmax(12rem, 1fr));
+  gap: 0.75rem;
+  padding: 0;
+  font-size: 0.82rem;
+}
 .tiles li { display: grid; grid-template-columns: 3.5rem 1fr; align-items: center; gap: 0.6rem }

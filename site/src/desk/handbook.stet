@@ -18,12 +18,14 @@ pub view Invitation(on.close) {
         <StackPicture stack={game.round.your_order} gap={16.0}/>
         <p>
           <strong>"This is your secret order."</strong>
-          " Get the sandwich past your desk stacked exactly like this, before the basement gets its own."
+          " Get the sandwich past your desk stacked exactly like this, before the basement gets"
+          " its own."
         </p>
       </div>
       <ol>
         <li>
-          "Pick a tile, and click a room to try it. The colored strands show where each layer will go."
+          "Pick a tile, and click a room to try it. The colored strands show where each layer"
+          " will go."
         </li>
         <li>"When you like the preview, send it round."</li>
         <li>"The basement moves next. It's watching what you make."</li>
@@ -60,30 +62,33 @@ pub view Handbook(on.close) {
 view Rules() {
   <p>
     <strong>"Lunch."</strong>
-    " Take turns laying a tile, in an empty room or over an old one, or rotating one. The sandwich then makes a lap,"
-    " and stays as that lap left it. If it's exactly someone's order, they take the round, whoever moved."
-    " Three rounds take the night. Toast counts as a filling. There was a memo."
+    " Take turns laying a tile, in an empty room or over an old one, or rotating one. The sandwich"
+    " then makes a lap, and stays as that lap left it. If it's exactly someone's order, they take"
+    " the round, whoever moved. Three rounds take the night. Toast counts as a filling. There was"
+    " a memo."
   </p>
   <p>
     <strong>"Tubes."</strong>
-    " Pieces go straight through empty rooms, and thin ones fly faster. The return pipe catches whatever"
-    " leaves by the sides or the bottom, and piles it up as a junction would. A move is legal only if every"
-    " piece gets home. The tile that was just worked on is too warm to touch."
+    " Pieces go straight through empty rooms, and thin ones fly faster. The return pipe catches"
+    " whatever leaves by the sides or the bottom, and piles it up as a junction would. A move is"
+    " legal only if every piece gets home. The tile that was just worked on is too warm to touch."
   </p>
   <p>
     <strong>"Small print."</strong>
-    " A hairpin, a twist or an in-tray works along one of its tubes, and lets pieces cross by the other."
-    " A lone slice goes straight through a fork. The basement is too polite to go for the win on its"
-    " first move, or on its second in rounds 1 and 2."
+    " A hairpin, a twist or an in-tray works along one of its tubes, and lets pieces cross by the"
+    " other. A lone slice goes straight through a fork. The basement is too polite to go for the"
+    " win on its first move, or on its second in rounds 1 and 2."
   </p>
   <p>
     <strong>"Lights."</strong>
-    " A floor goes dark every three laps. You can rotate a tile there by feel, but you can't lay one."
+    " A floor goes dark every three laps. You can rotate a tile there by feel, but you can't lay"
+    " one."
   </p>
   <p>
     <strong>"Crumbs."</strong>
-    " Each of your laps earns a crumb for each layer that's where you want it, unless that sandwich has"
-    " been round before. If all four floors go dark, the most crumbs take the round, and a tie is yours."
-    " But the basement learns your order from what you make, so it can pay to bluff."
+    " Each of your laps earns a crumb for each layer that's where you want it, unless that"
+    " sandwich has been round before. If all four floors go dark, the most crumbs take the round,"
+    " and a tie is yours. But the basement learns your order from what you make, so it can pay to"
+    " bluff."
   </p>
 }

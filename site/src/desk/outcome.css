@@ -11,10 +11,22 @@ i { width: 1.1rem; height: 1.1rem; background: var(--panel-edge) }
 
 .outcome { width: min(27rem, 100% - 1.5rem) }
 .contents { display: grid; gap: 1rem }
-h2 { margin: 0; font: bold 1.5rem / 1.2 var(--font-heading); color: var(--cheese); text-align: center }
+h2 {
+  margin: 0;
+  font: bold 1.5rem / 1.2 var(--font-heading);
+  color: var(--cheese);
+  text-align: center;
+}
 
 .orders { display: grid; grid-template-columns: 1fr 1fr; gap: 0.75rem }
-figure { display: grid; justify-items: center; margin: 0; padding: 0.75rem 0.25rem 0.5rem; border-radius: 12px; background: var(--panel-edge) }
+figure {
+  display: grid;
+  justify-items: center;
+  margin: 0;
+  padding: 0.75rem 0.25rem 0.5rem;
+  border-radius: 12px;
+  background: var(--panel-edge);
+}
 figure :global(svg) { width: 6rem }
 figure.winner { background: var(--paper); color: var(--ink); box-shadow: 0 0 0 3px var(--brass) }
 figcaption { display: grid; font-size: 0.85rem; color: inherit; text-align: center }

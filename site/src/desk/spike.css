@@ -25,7 +25,13 @@
 .slip.pink { background: #fbd9d5 }
 .spike .slip:nth-child(n + 3) { filter: brightness(0.78) }
 
-header { display: flex; justify-content: space-between; border-bottom: 1px solid #33261f55; font-size: 0.7rem; text-transform: uppercase }
+header {
+  display: flex;
+  justify-content: space-between;
+  border-bottom: 1px solid #33261f55;
+  font-size: 0.7rem;
+  text-transform: uppercase;
+}
 .stamp { font-weight: bold; color: #9c2a19 }
 p { margin: 0.35rem 0 0; font-size: 0.86rem; line-height: 1.3; color: inherit }
 strong { font-weight: bold }

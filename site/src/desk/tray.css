@@ -13,11 +13,24 @@
 .tool:hover { background: var(--panel-edge) }
 .tool[aria-pressed="true"] { background: var(--paper); color: var(--ink); font-weight: 600 }
 .tool > svg, .wrench { width: min(100%, 3rem); height: auto; aspect-ratio: 1 }
-.wrench { display: grid; place-items: center; border-radius: 5px; background: #59659b; color: #fff; font-size: 1.4rem }
+.wrench {
+  display: grid;
+  place-items: center;
+  border-radius: 5px;
+  background: #59659b;
+  color: #fff;
+  font-size: 1.4rem;
+}
 
 p { margin: 0; font-size: 0.875rem; line-height: 1.35 }
 .purpose { color: var(--dim); font-style: italic; text-align: center }
-.report { min-height: 3.3rem; align-content: center; padding: 0.4rem 0.6rem; border-radius: 8px; background: var(--night) }
+.report {
+  min-height: 3.3rem;
+  align-content: center;
+  padding: 0.4rem 0.6rem;
+  border-radius: 8px;
+  background: var(--night);
+}
 .report.refused { background: #5a1f26; color: #ffe0da }
 
 .levers { display: grid; grid-template-columns: auto 1fr auto; gap: 0.4rem }

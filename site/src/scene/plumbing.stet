@@ -54,10 +54,11 @@ pub view Strands(trails: [Trail]) {
 
 pub view Sandwich(layers: [Sighting]) {
   for layer in layers.sorted_by(it => it.lane) {
+    y = layer.point.y - layer.lane * layer_gap - 2.0
     <g
       class="layer"
       data-filling={layer.filling}
-      transform="translate({layer.point.x.to_fixed(1)} {(layer.point.y - layer.lane * layer_gap - 2.0).to_fixed(1)})"
+      transform="translate({layer.point.x.to_fixed(1)} {y.to_fixed(1)})"
     >
       <Slice filling={layer.filling}/>
     </g>

@@ -9,11 +9,20 @@
   grid-template: repeat(4, 1fr) / repeat(5, 1fr);
 }
 
-button { min-height: 0; border-radius: 8%; background: none; opacity: 1; touch-action: manipulation }
+button {
+  min-height: 0;
+  border-radius: 8%;
+  background: none;
+  opacity: 1;
+  touch-action: manipulation;
+}
 button[aria-disabled="true"] { cursor: default }
 button[aria-pressed="true"] { box-shadow: 0 0 0 2px var(--ink) }
 button:focus-visible { outline: 3px dashed #1557d6; outline-offset: -7px }
 
 button.warm { box-shadow: inset 0 0 14px 4px #ff6a1f, 0 0 12px 2px #ff6a1f }
-button.drafted { z-index: 1; box-shadow: 0 0 0 3px #fff, 0 0 0 6px var(--ink), 0 6px 18px 6px #0007 }
+button.drafted {
+  z-index: 1;
+  box-shadow: 0 0 0 3px #fff, 0 0 0 6px var(--ink), 0 6px 18px 6px #0007;
+}
 button.refused { background: #e5281a38; box-shadow: 0 0 0 3px #fff, 0 0 0 6px #e5281a }
