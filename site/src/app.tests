@@ -128,3 +128,12 @@ test "the strands show the drafted move, and go back when it's erased" {
   tab.press("escape")
   expect tab.count(css(".strand[d*='650.0,400.0']")) == 0 and tab.count(css(".strand")) == 4
 }
+
+test "a drafted tile is drawn in its room, pointing the way that it sends things" {
+  tab = open_game()
+  tile = ".laid[transform='translate(450 150)']"
+  expect tab.count(css(tile)) == 0
+  draft(tab, "Fork", 304)
+  expect tab.count(css("{tile} .plate.fork")) == 1
+  expect tab.attribute(css("{tile} g"), "transform") == "rotate(90)"
+}

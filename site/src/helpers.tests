@@ -1,5 +1,8 @@
 // Ways to play the page, and to read it back.
+import json
 import test_tabs { BrowserTab, css, open_blank_tab, wait }
+import ./rules/diary { Diary }
+import ./rules/round { Round }
 
 // The sandwich starts as cheese on tomato on pickle on toast, in these tubes:
 //   401 bend   402 hairpin    403 bend
@@ -51,4 +54,10 @@ pub fn play_moves(tab: BrowserTab, moves: [(Str, Int)]) {
     draft(tab, tool, room)
     send_and_skip(tab)
   }
+}
+
+// The round as it was saved, for checking the page's figures against the rules.
+pub fn saved_round(tab: BrowserTab) -> Round {
+  text = tab.stored(:local, "night") else panic("nothing was saved")
+  (json.decode<Diary>(text).replay() else panic("the save breaks the rules")).round
 }

@@ -36,3 +36,17 @@ test "a winning move runs no risk" {
   expect text_of(tab, ".appraisal") == "That's your order!"
   expect text_of(tab, ".risk strong") == "0% risk"
 }
+
+test "each order is shown with the chance that the basement's own moves give it" {
+  tab = open_game()
+  play_moves(tab, [("Fork", 201), ("Fork", 403)])
+  round = helpers.saved_round(tab)
+  ruled_out = round.position.seen + [round.your_order]
+  expected =
+    deduction.deduce([round.turns[1], round.turns[3]], polite_turns: 2, ruled_out: ruled_out)
+  for order in menu {
+    shown = text_of(tab, ".notes li:has([aria-label='{sandwich.describe(order)}'])")
+    figure = "{percent(expected.chance_of(order))}%"
+    expect shown.replace("<1", "0") == if ruled_out.has(order) { "no" } else { figure }
+  }
+}

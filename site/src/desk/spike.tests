@@ -1,4 +1,5 @@
 import test_tabs { css }
+import ../basement/deduction { deduce, percent }
 import ../helpers { draft, open_game, send_and_skip, text_of }
 
 with test_tabs
@@ -31,4 +32,7 @@ test "each slip guesses from the moves so far, and not from your real order" {
     "We said the pickle on top. Kindly shred that. You want the cheese second from the bottom, don't you.",
     "A fork. You pick at things. It's in your file. You want the pickle on top, don't you.",
   ]
+
+  pickle_on_top = deduce(helpers.saved_round(tab).turns[..1]).chance_that(it => it[3] == :pickle)
+  expect tab.texts(css(".pink .stamp"))[1] == "{percent(pickle_on_top)}% sure"
 }
