@@ -14,7 +14,7 @@ import ./sound
 view Page() {
   <main
     class="dark"
-    on.click={sound.wake()}
+    on.pointerup={sound.wake()}
     on.keydown={
       sound.wake()
       keys.press(event)

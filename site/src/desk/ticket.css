@@ -46,7 +46,7 @@ figcaption {
 .match::before {
   content: "=";
   font-size: 1.2rem;
-  line-height: 1;
+  line-height: 0;
   font-weight: bold;
   color: #27701f;
 }
