@@ -18,6 +18,11 @@ pub fn blow(board: Board, sandwich: Stack) -> Lap {
   // No layer is ever lost or duplicated.
   claim if result.ending is :home(stack) { is_permutation(stack, sandwich) }
 
+  // It's only home if its route ends there, with all of those layers on board.
+  claim if result.ending is :home(stack) {
+    result.legs.last() is some(leg) and leg.leaving.room == home and leg.leaving.layers == stack
+  }
+
   var legs = List<Leg>()
   arrival = fly_home(board, sandwich, edit legs) catch mishap {
     return Lap { legs, ending: :astray(mishap) }
@@ -38,9 +43,12 @@ fn fly_home(board: Board, sandwich: Stack, edit legs: List<Leg>) -> Piece fails 
     result.room == home and is_permutation(result.layers, sandwich)
   }
 
+  claim if succeeds { legs.last() is some(leg) and leg.leaving == result }
+
   var flying: List<Piece> = [Piece { layers: sandwich, room: inlet, heading: :down, time: 0 }]
   while flying.size != 1 or flying[0].room != home {
     invariant every filling: Filling { tally(flying, filling) == sandwich.count_of(filling) }
+    invariant (flying.size == 1 and flying[0].room == inlet) or is_up_to_date(legs, flying)
 
     // If no piece can move, some junctions are waiting for each other.
     next = flying.find_where(piece => can_move(board, piece, flying))
@@ -49,6 +57,11 @@ fn fly_home(board: Board, sandwich: Stack, edit legs: List<Leg>) -> Piece fails 
   }
 
   flying[0]
+}
+
+// The newest leg is the one that brought the newest piece to where it is.
+spec fn is_up_to_date(legs: [Leg], flying: [Piece]) -> Bool {
+  legs.last() is some(leg) and flying.last() == leg.leaving
 }
 
 // A junction stays shut for as long as a piece elsewhere has a way to it.
@@ -64,6 +77,8 @@ fn advance(board: Board, edit flying: List<Piece>, index: Int, edit legs: List<L
   claim if succeeds {
     every filling: Filling { tally(flying, filling) == tally(old flying, filling) }
   }
+
+  claim if succeeds { is_up_to_date(legs, flying) }
 
   piece = copy flying[index]
   tile = board.at(piece.room)
