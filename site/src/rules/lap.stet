@@ -48,6 +48,8 @@ fn fly_home(board: Board, sandwich: Stack, edit legs: List<Leg>) -> Piece fails 
   var flying: List<Piece> = [Piece { layers: sandwich, room: inlet, heading: :down, time: 0 }]
   while flying.size != 1 or flying[0].room != home {
     invariant every filling: Filling { tally(flying, filling) == sandwich.count_of(filling) }
+
+    // So when the loop ends, the last leg is the one that brought the whole sandwich home.
     invariant (flying.size == 1 and flying[0].room == inlet) or is_up_to_date(legs, flying)
 
     // If no piece can move, some junctions are waiting for each other.
