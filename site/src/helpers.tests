@@ -4,14 +4,14 @@ import test_tabs { BrowserTab, css, open_blank_tab, wait }
 import ./rules/diary { Diary }
 import ./rules/round { Round }
 
-// The sandwich starts as cheese on tomato on pickle on toast, in these tubes:
+// With seed 1, the sandwich starts as cheese on tomato on pickle on toast, in these tubes:
 //   401 bend   402 hairpin    403 bend
 //   301 bend   302 fork                             305 bend
 //              202 junction                         205 bend
 //              102 bend                  104 bend
-pub fn open_game() -> BrowserTab {
+pub fn open_game(save: Str = `{"seed": 1}`) -> BrowserTab {
   tab = open_blank_tab()
-  tab.store(:local, "night", `{"seed": 1}`)
+  tab.store(:local, "night", save)
 
   // With the sound on, a test needs Chromium, which is slower than the simulated browser.
   tab.store(:local, "sound", "false")

@@ -1,16 +1,51 @@
-import test_tabs { css }
+import test_tabs { BrowserTab, css }
 import ../helpers { draft, open_game, play_moves, text_of }
 
 with test_tabs
 
-test "at first the notes rule out only the sandwich and your own order" {
-  tab = open_game()
-  expect tab.texts(css(".notes li")) == List<Text>.filled(22, "5%") + ["no", "no"]
+fn figures(tab: BrowserTab) -> List<Text> { tab.texts(css(".notes li")) }
 
-  // The basement is still being polite, so only this lap's own sandwich is a danger.
-  draft(tab, "Fork", 304)
-  expect text_of(tab, ".risk strong") == "5% risk"
-  expect tab.attribute(css(".exposed svg"), "aria-label") == "tomato on cheese on toast on pickle"
+fn figure_for(tab: BrowserTab, order: Str) -> Text {
+  text_of(tab, ".notes li:has([aria-label='{order}'])")
+}
+
+test "at first the notes rule out all that the first move could make, so it runs no risk" {
+  tab = open_game()
+  expect figures(tab) == List<Text>.filled(13, "8%") + List<Text>.filled(11, "no")
+
+  for (tool, room) in [("Hairpin", 103), ("Fork", 304)] {
+    draft(tab, tool, room)
+    expect text_of(tab, ".risk") == "0% risk that this move hands it lunch."
+    expect tab.count(css(".exposed")) == 0
+  }
+}
+
+test "what the basement passes up is ruled out, but only once it has stopped being polite" {
+  tab = open_game()
+  play_moves(tab, [("Twist", 301), ("Hairpin", 403)])
+  expect figures(tab).count(figure => figure == "no") == 12
+  expect figure_for(tab, "pickle on cheese on toast on tomato").ends_with("%")
+
+  play_moves(tab, [("Twist", 205)])
+  expect figures(tab).count(figure => figure == "no") == 14
+  expect figure_for(tab, "tomato on toast on pickle on cheese") == "no"
+
+  before = menu.map(order => figure_for(tab, sandwich.describe(order)))
+  tab.reload()
+  expect menu.map(order => figure_for(tab, sandwich.describe(order))) == before
+}
+
+test "in round 3, its second move already rules out what it passes up" {
+  tab = open_game(save: `{"seed": 12, "earlier_winners": ["you", "basement"]}`)
+  expect figures(tab) == List<Text>.filled(9, "11%") + List<Text>.filled(15, "no")
+
+  play_moves(tab, [("Twist", 405), ("Bend", 405)])
+  expect menu.map(sandwich.describe).filter(order => figure_for(tab, order) != "no").sorted() == [
+    "pickle on tomato on cheese on toast",
+    "pickle on tomato on toast on cheese",
+    "toast on cheese on pickle on tomato",
+    "toast on tomato on pickle on cheese",
+  ]
 }
 
 test "a move that lets the basement win has its order ringed beforehand" {
@@ -45,7 +80,7 @@ test "each order is shown with the chance that the basement's own moves give it"
   expected =
     deduction.deduce([round.turns[1], round.turns[3]], polite_turns: 2, ruled_out: ruled_out)
   for order in menu {
-    shown = text_of(tab, ".notes li:has([aria-label='{sandwich.describe(order)}'])")
+    shown = figure_for(tab, sandwich.describe(order))
     figure = "{percent(expected.chance_of(order))}%"
     expect shown.replace("<1", "0") == if ruled_out.has(order) { "no" } else { figure }
   }
