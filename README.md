@@ -30,8 +30,18 @@ It's written in Stet, whose pages are experimental. It has only been tried in Ch
 - A lap can serve either order, whoever moved. The two orders differ, and the first move can't make either.
 - A floor goes dark every three laps. There a tile can be rotated, but not laid.
 - Each of your laps earns a crumb for each layer that's in place, unless that sandwich has been round before. After twelve laps the most crumbs take the round, and a tie is yours.
-- The basement supposes that you like crumbs, and updates its odds on all 24 orders after each of your moves, so it can be bluffed. From round 2 it uses those odds to block you. It doesn't go for the win on its first move, or on its second in rounds 1 and 2.
+- The basement supposes that you like crumbs, and updates its odds on all 24 orders after each of your moves, so it can be bluffed. From round 2 it uses those odds to block you. It doesn't go for the win on its first move, or on its second in rounds 1 and 2. After those polite moves, it always takes a win that's there.
 - The night is saved in the browser after each move. Two tabs play separately, and the last to move is the one that's saved.
+
+## Your notes
+
+While a round is on, the notes say "no" to just the orders that you can tell the basement doesn't hold:
+
+- your own order, and any sandwich that has been round;
+- any sandwich that the round's first move could have made, since those are never dealt;
+- any sandwich that the basement could have made and didn't, once it had stopped being polite. Passing one up while polite rules nothing out.
+
+The other orders share all the odds, by how well they explain its moves. When you draft a move, the ones that your lap or its reply would serve are ringed, and the risk is the sum of their odds.
 
 ## What's proved
 
@@ -48,6 +58,7 @@ These hold for every call that returns.
 - That each tile does what the table says, and each layer's route is unbroken. Laps are compared with examples worked by hand, and with a model that works backward from the desk.
 - That every lap ends, that there's always a legal move, and that the basement picks one.
 - The deal, the crumbs, the score, the dark and warm rooms, saving, and how good the deductions are.
+- That the notes say "no" to just the orders listed above, and never to the basement's real one, and that they ring just the orders that would be served. Random rounds are played against a basement for each order that it could hold.
 - Everything that's drawn, including that the page sends the move that it previews. Page tests read back the ticket, the strands, the flying sandwich, the slips and the notes.
 
 The sounds are run by a test, but nobody has listened to them.

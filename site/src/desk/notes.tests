@@ -3,6 +3,8 @@ import ../helpers { draft, open_game, play_moves, text_of }
 
 with test_tabs
 
+const third_round = `{"seed": 12, "earlier_winners": ["you", "basement"]}`
+
 fn figures(tab: BrowserTab) -> List<Text> { tab.texts(css(".notes li")) }
 
 fn figure_for(tab: BrowserTab, order: Str) -> Text {
@@ -36,7 +38,7 @@ test "what the basement passes up is ruled out, but only once it has stopped bei
 }
 
 test "in round 3, its second move already rules out what it passes up" {
-  tab = open_game(save: `{"seed": 12, "earlier_winners": ["you", "basement"]}`)
+  tab = open_game(save: third_round)
   expect figures(tab) == List<Text>.filled(9, "11%") + List<Text>.filled(15, "no")
 
   play_moves(tab, [("Twist", 405), ("Bend", 405)])
@@ -76,7 +78,7 @@ test "each order is shown with the chance that the basement's own moves give it"
   tab = open_game()
   play_moves(tab, [("Fork", 201), ("Fork", 403)])
   round = helpers.saved_round(tab)
-  ruled_out = round.position.seen + [round.your_order]
+  ruled_out = round.position.seen + [round.your_order] + round.turns[0].on_offer
   expected =
     deduction.deduce([round.turns[1], round.turns[3]], polite_turns: 2, ruled_out: ruled_out)
   for order in menu {
@@ -84,4 +86,16 @@ test "each order is shown with the chance that the basement's own moves give it"
     figure = "{percent(expected.chance_of(order))}%"
     expect shown.replace("<1", "0") == if ruled_out.has(order) { "no" } else { figure }
   }
+}
+
+test "the last order that's left is certain, and is still shown once it has been served" {
+  tab = open_game(save: third_round)
+  play_moves(tab, [("Fork", 105), ("Junction", 405), ("In-tray", 202), ("Junction", 405)])
+  certain = ["100%"] + List<Text>.filled(23, "no")
+  expect figures(tab) == certain
+
+  draft(tab, "Junction", 104)
+  expect text_of(tab, ".risk strong") == "100% risk" and tab.texts(css(".exposed")) == ["100%"]
+  helpers.send_and_skip(tab)
+  expect tab.count(css(".score-place .basement .won")) == 2 and figures(tab) == certain
 }

@@ -6,8 +6,22 @@ import ../rules/round { Round }
 import ../rules/sandwich { Stack }
 
 pub fn suspect(round: Round, manner: Manner) -> Hunch {
-  ruled_out = round.position.seen + [round.your_order]
+  ruled_out = impossible_orders(round, manner)
   deduce(round.turns_by(:basement), polite_turns: manner.polite_turns, ruled_out: ruled_out)
+}
+
+// The orders that you can tell the basement doesn't hold.
+fn impossible_orders(round: Round, manner: Manner) -> List<Stack> {
+  // Nobody is dealt an order that the first move could make.
+  never_dealt = round.turns.first()?.on_offer else round.position.within_reach()
+
+  // Once it has stopped being polite, it takes any win that's there.
+  var passed_up = List<Stack>()
+  for index, turn in round.turns_by(:basement) {
+    if index >= manner.polite_turns { passed_up += turn.on_offer }
+  }
+
+  round.position.seen + [round.your_order] + never_dealt + passed_up
 }
 
 // Your notes can't peek either.
