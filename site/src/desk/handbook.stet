@@ -91,4 +91,11 @@ view Rules() {
     " and a tie is yours. But the basement learns your order from what you make, so it can pay to"
     " bluff."
   </p>
+  <p>
+    <strong>"Notes."</strong>
+    " Your notes say “no” to the orders that the basement can't hold: your own, any sandwich that"
+    " has been round, and any that the round's first move could have made, since those are never"
+    " dealt. Once it has stopped being polite it always takes a win, so a sandwich that it could"
+    " have made and didn't is a “no” too. Passing one up while polite rules nothing out."
+  </p>
 }

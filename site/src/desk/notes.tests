@@ -99,3 +99,11 @@ test "the last order that's left is certain, and is still shown once it has been
   helpers.send_and_skip(tab)
   expect tab.count(css(".score-place .basement .won")) == 2 and figures(tab) == certain
 }
+
+test "the handbook gives each reason for a no" {
+  tab = open_game()
+  tab.click("Rules")
+  for reason in ["your own", "has been round", "first move could have made", "made and didn't"] {
+    expect tab.texts(css("dialog p")).any(it => it.starts_with("Notes.") and it.contains(reason))
+  }
+}
