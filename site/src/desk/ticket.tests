@@ -1,5 +1,5 @@
-import test_tabs { css, wait }
-import ../helpers { draft, in_scene, on_ticket, open_game, send_and_skip, text_of }
+import test_tabs { BrowserTab, css, wait }
+import ../helpers { draft, in_scene, on_ticket, open_game, play_moves, send_and_skip, text_of }
 
 with test_tabs
 
@@ -64,4 +64,30 @@ test "nothing can be drafted or sent during a lap, or on the basement's turn" {
   tab.click("Skip the lap")
   tab.press_in("Room 303", "enter")
   expect tab.is_disabled("Send it") and text_of(tab, ".tallies li").starts_with("Lap 2/12")
+}
+
+fn middle_of(tab: BrowserTab, selector: Str) -> F64 {
+  box = tab.bounding_box(css(selector))
+  box.y + box.height / 2.0
+}
+
+// `places` count from 1 at the top. Even on a phone, the layers are 14 pixels apart.
+fn expect_level_marks(tab: BrowserTab, places: [Int]) {
+  expect tab.count(css(".match")) == places.size
+  for place in places {
+    mark = middle_of(tab, ".match:nth-child({place})")
+    for column in ["coming", "order"] {
+      expect (mark - middle_of(tab, "#{column} svg > g:nth-last-child({place})")).abs() < 2.0
+    }
+  }
+}
+
+test "on a phone, each of the four marks is level with its layer" {
+  set_time_limit(120s)
+  tab = open_game()
+  tab.resize(390, 800)
+  play_moves(tab, [("Hairpin", 103)])
+  draft(tab, "Fork", 203)
+  expect text_of(tab, ".appraisal") == "That's your order!"
+  expect_level_marks(tab, [1, 2, 3, 4])
 }
