@@ -91,3 +91,16 @@ test "on a phone, each of the four marks is level with its layer" {
   expect text_of(tab, ".appraisal") == "That's your order!"
   expect_level_marks(tab, [1, 2, 3, 4])
 }
+
+test "in every layout, the marks are level with their layers, however many there are" {
+  set_time_limit(120s)
+  tab = open_game()
+  tab.resize(each(320, 719, 720, 1280, 1800), 950)
+  draft(tab, "Hairpin", 303)
+  expect_level_marks(tab, [2, 3])
+  draft(tab, "Hairpin", 103)
+  expect_level_marks(tab, [1])
+  send_and_skip(tab)
+  draft(tab, "Fork", 203)
+  expect_level_marks(tab, [1, 2, 3, 4])
+}
