@@ -40,9 +40,10 @@ figcaption {
 .matches {
   display: grid;
   grid-template-rows: repeat(4, 1fr);
-  place-items: center;
   padding: 1.8rem 0 0.4rem;
 }
+/* A mark has no height of its own, so the sandwiches beside it set the height of its row. */
+.match { display: grid; place-content: center }
 .match::before {
   content: "=";
   font-size: 1.2rem;
