@@ -56,3 +56,17 @@ test "with a longer shortlist, it leaves you fewer chances" {
 
   expect risks[1] < risks[0]
 }
+
+test "it still answers where a tile off the route would jam the lap" {
+  night = Night.after_rounds(3489, [:you, :basement, :you, :basement]) else panic("two all")
+  yours = [
+    move(201, :fork(:left)), move(405, :fork(:down)), move(103, :junction(:left)),
+    move(102, :bend(:rising)), move(202, :junction(:down)), move(105, :fork(:left)),
+  ]
+
+  var round = copy night.round
+  for next in yours {
+    expect round.play(next) is not none
+    expect round.play(reply(round, manner_in(5))) is not none
+  }
+}
