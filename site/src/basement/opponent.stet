@@ -30,6 +30,9 @@ pub proof fn reply_ignores_your_order(round: Round, other_order: Stack, manner: 
 }
 
 fn choose(position: Position, order: Stack, your_turns: [Turn], manner: Manner) -> Move {
+  // A move that's refused would leave you waiting for ever.
+  claim position.after(result) is not none
+
   var choices = position.choices()
 
   // Its whims aren't drawn from the night's seed, since that dealt your order too.
