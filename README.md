@@ -48,7 +48,7 @@ The other orders share all the odds, by how well they explain its moves. When yo
 These hold for every call that returns.
 
 - **No layer is lost or duplicated.** On any board, a lap that gets home delivers exactly the layers that set out, and between laps the sandwich has each filling once (`lap.stet`, `position.stet`).
-- **A move is legal only if every piece gets home.** A lap counts as home only when all its layers are at the outlet to the desks. Both players' moves go through one function, and a refused move changes nothing (`position.stet`, `round.stet`).
+- **A move is legal only if every piece gets home.** A lap counts as home only when all its layers are at the outlet to the desks. Both players' moves go through one function, and a refused move changes nothing (`position.stet`, `round.stet`). The move that the basement picks is legal (`opponent.stet`).
 - **A preview comes true.** The lap that follows a move equals that move's preview, in its route, its timing and the sandwich that it leaves (`round.stet`).
 - **The basement can't peek.** Swap your order for any other, and its next move and its deductions stay the same (`opponent.stet`, `slips.stet`). The odds in your notes are as blind to its order (`suspicions.stet`).
 - **You're served exactly when the sandwich is your order,** and no move changes either order (`round.stet`).
@@ -56,7 +56,7 @@ These hold for every call that returns.
 ## What's only tested
 
 - That each tile does what the table says, and each layer's route is unbroken. Laps are compared with examples worked by hand, and with a model that works backward from the desk.
-- That every lap ends, that there's always a legal move, and that the basement picks one.
+- That every lap ends, that there's always a legal move, and that the basement finds one.
 - The deal, the crumbs, the score, the dark and warm rooms, saving, and how good the deductions are.
 - That the notes say "no" to just the orders listed above, and never to the basement's real one, and that they ring just the orders that would be served. Random rounds are played against a basement for each order that it could hold.
 - Everything that's drawn, including that the page sends the move that it previews. Page tests read back the ticket, the strands, the flying sandwich, the slips and the notes.

@@ -15,7 +15,7 @@ pub type Player = you | basement
 // A move leaves this tile in this room. If one of its kind is already there, the move rotates it.
 pub data Move { room: Room, tile: Tile }
 
-// A legal move, and the sandwich that its lap delivers.
+// A move, and the sandwich that its lap delivers.
 pub data Choice { move: Move, made: Stack }
 
 // Why a move is refused before the blower is even tried.
@@ -75,11 +75,13 @@ pub fn Position.after(self, move: Move) -> Position? {
   Position { board, sandwich, seen: @seen + [sandwich], laps: @laps + 1, warm_room: move.room }
 }
 
+// Every legal move. Those off the route aren't tried, so now and then it also has one that would
+// leave two junctions waiting for each other.
 pub fn Position.choices(self) -> List<Choice> {
   untouched = blow(@board, @sandwich)
   var found = List<Choice>()
   for room in offices {
-    // Off the route, a tile can't change this lap.
+    // Off the route, a tile can't change what this lap makes.
     is_on_route = untouched.visits(room)
     for tile in every_tile {
       move = Move { room, tile }
