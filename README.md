@@ -50,7 +50,8 @@ These hold for every call that returns.
 - **No layer is lost or duplicated.** On any board, a lap that gets home delivers exactly the layers that set out, and between laps the sandwich has each filling once (`lap.stet`, `position.stet`).
 - **A move is legal only if every piece gets home.** A lap counts as home only when all its layers are at the outlet to the desks. Both players' moves go through one function, and a refused move changes nothing (`position.stet`, `round.stet`). The move that the basement picks is legal (`opponent.stet`).
 - **A preview comes true.** The lap that follows a move equals that move's preview, in its route, its timing and the sandwich that it leaves (`round.stet`).
-- **The basement can't peek.** Swap your order for any other, and its next move and its deductions stay the same (`opponent.stet`, `slips.stet`). The odds in your notes are as blind to its order (`suspicions.stet`).
+- **The basement can't peek.** Swap your order for any other, and its next move and its deductions stay the same (`opponent.stet`, `slips.stet`). While a round is on, the odds and rings in your notes are as blind to its order (`suspicions.stet`).
+- **An order that the notes have ruled out gets no odds** (`suspicions.stet`). Finding those orders is only tested.
 - **You're served exactly when the sandwich is your order,** and no move changes either order (`round.stet`).
 
 ## What's only tested

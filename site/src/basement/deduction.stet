@@ -9,11 +9,22 @@ const appetite = 3
 // The chance of each order on the menu.
 pub type Hunch { chances: List<F64> }
 
+// Whether it gives this order any chance.
+pub spec fn Hunch.allows(self, order: Stack) -> Bool {
+  any index in 0..menu.size {
+    menu[index] == order and index < @chances.size and @chances[index] > 0.0
+  }
+}
+
 // `turns` are one player's, who is known not to have tried to win in the first `polite_turns`.
 pub fn deduce(turns: [Turn], polite_turns: Int = 0, ruled_out: [Stack] = []) -> Hunch {
+  claim every order in ruled_out { not result.allows(order) }
+
   weights = menu.map(order => {
     var weight = if ruled_out.has(order) { 0.0 } else { 1.0 }
     for index, turn in turns {
+      invariant if ruled_out.has(order) { not (weight > 0.0 or weight < 0.0) }
+
       weight *= likelihood(turn, order, is_polite: index < polite_turns)
     }
 

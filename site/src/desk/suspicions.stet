@@ -6,6 +6,8 @@ import ../rules/round { Round }
 import ../rules/sandwich { Stack }
 
 pub fn suspect(round: Round, manner: Manner) -> Hunch {
+  claim every order in impossible_orders(round, manner) { not result.allows(order) }
+
   ruled_out = impossible_orders(round, manner)
   deduce(round.turns_by(:basement), polite_turns: manner.polite_turns, ruled_out: ruled_out)
 }
@@ -25,11 +27,13 @@ fn impossible_orders(round: Round, manner: Manner) -> List<Stack> {
 }
 
 // Your notes can't peek either.
-pub proof fn notes_ignore_its_order(round: Round, other_order: Stack, manner: Manner) {
+pub proof fn notes_ignore_its_order(round: Round, other_order: Stack, move: Move, manner: Manner) {
   claim identical(
     suspect(round, manner),
     suspect(Round { ..round, basement_order: other_order }, manner),
   )
+  claim dangers(round, move, manner)
+    == dangers(Round { ..round, basement_order: other_order }, move, manner)
 }
 
 // The orders with which the basement would take the round, on this move's lap or by its reply.
