@@ -42,6 +42,8 @@ pub fn Board.at(self, room: Room) -> Tile? {
 
 pub fn Board.with_tile(self, room: Room, tile: Tile) -> Board {
   require room.is_inside()
+  claim result.at(room) == tile
+  claim every other: Room { other == room or result.at(other) == @at(other) }
 
   var changed = self
   changed.tiles[index_of(room)] = tile

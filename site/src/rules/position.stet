@@ -31,6 +31,7 @@ pub type Position {
 }
   // However the game goes, the sandwich has each filling exactly once.
   claim is_whole(@sandwich)
+  claim @seen.size == @laps + 1 and @seen.last() == @sandwich
 
 pub fn Position.new(board: Board, sandwich: Stack) -> Position {
   require is_whole(sandwich)
@@ -52,6 +53,15 @@ pub fn Position.is_rotation(self, move: Move) -> Bool {
 }
 
 pub fn Position.objection(self, move: Move) -> Objection? {
+  // A move changes an office that isn't warm. A floor goes dark every three laps, from the top
+  // down, and there a tile can only be rotated.
+  claim (result is none)
+    == (1 <= move.room.column <= 5
+      and 0 <= move.room.row <= 3
+      and @warm_room != move.room
+      and @board.at(move.room) != move.tile
+      and (@laps < 3 * (move.room.row + 1) or @board.at(move.room)?.kind() == move.tile.kind()))
+
   if not move.room.is_office() { return :not_an_office }
   if @warm_room == move.room { return :still_warm }
   if @board.at(move.room) == move.tile { return :no_change }
@@ -68,6 +78,18 @@ pub fn Position.after(self, move: Move) -> Position? {
   // A move is legal only if every piece gets home.
   claim (result is not none) == (@objection(move) is none and @preview(move).ending is :home(_))
   claim if result is some(next) { @preview(move).ending == :home(next.sandwich) }
+
+  // It changes its own room and no other, and leaves that room warm.
+  claim if result is some(next) {
+    next.board.at(move.room) == move.tile and next.warm_room == move.room and every other: Room {
+      other == move.room or next.board.at(other) == @board.at(other)
+    }
+  }
+
+  // It counts as one lap, and no sandwich that has been round is forgotten.
+  claim if result is some(next) {
+    next.laps == @laps + 1 and next.seen == @seen + [next.sandwich]
+  }
 
   if @objection(move) is not none { return none }
   board = @board.with_tile(move.room, move.tile)

@@ -61,6 +61,19 @@ pub fn Round.play(edit self, move: Move) -> Lap? {
     lap == (old @position).preview(move) and lap.ending == :home(@position.sandwich)
   }
 
+  // The move leaves the position that it should, and one more turn, which is a true record of it.
+  spec start = old @position
+  claim if result is not none {
+    start.after(move) == @position
+      and @turns.last() is some(turn)
+      and @turns == old @turns + [turn]
+      and (turn.mover == :you) == (start.laps % 2 == 0)
+      and turn.move == move
+      and turn.seen == start.seen
+      and turn.made == @position.sandwich
+      and turn.on_offer == start.within_reach()
+  }
+
   if @verdict() is not none { return none }
   next = try @position.after(move)
   before = replace(edit @position, next)
