@@ -25,7 +25,7 @@ It's written in Stet, whose pages are experimental. It has only been tried in Ch
 | In-tray | Keeps a piece waiting. |
 
 - Pieces go straight through empty rooms, and thin ones fly faster. A return pipe, which is a chain of junctions, catches whatever leaves by the sides or the bottom. Each lap starts with the sandwich that the last one left.
-- A move is illegal if a piece would leave through the roof, run into a fork or a junction the wrong way, or be caught in a loop. A junction opens only once in a lap.
+- A move is illegal if a piece would leave through the roof, run into a fork or a junction the wrong way, or be caught in a loop. A junction opens only once in a lap. It goes by where the tubes lead, however thin a piece is, and two junctions that would wait for each other count as a loop.
 - A tile may replace another, but not the one that was just worked on.
 - A lap can serve either order, whoever moved. The two orders differ, and the first move can't make either.
 - A floor goes dark every three laps. There a tile can be rotated, but not laid.

@@ -1,5 +1,6 @@
+import random
 import ./grid { Heading, offices }
-import ./tiles { Tile }
+import ./tiles { Kind, Tile }
 
 const lunch: Stack = [:toast, :cheese, :tomato, :pickle]
 
@@ -47,6 +48,13 @@ test "a lap names the piece that can't get home" {
   expect outcome("..R<. ..... ..... .....") == "pickle: wrong_way"
   expect outcome("..RR. ..... ..... .....") == "pickle: wrong_way"
   expect outcome("..v7. ..R/. ..... .....") == "pickle: circling"
+}
+
+test "two junctions that wait for each other jam, even by a spout that no piece would take" {
+  // The pickle waits in 204 for the rest, which is in 205. Only a lone slice crosses the fork in
+  // 103, but the junction in 105 joins its spout up to 205.
+  expect outcome("..7Dv ..... ..D<< ..R..") == "cheese on toast on pickle on tomato"
+  expect outcome("..7Dv ..... ..D<< ..R.^").ends_with(": circling")
 }
 
 // The model works backward from the desk, and asks what comes out of each room on each side. It
@@ -128,5 +136,120 @@ test "on any board, a lap that gets home has an unbroken trail for each layer" (
 
       expect room == home
     }
+  }
+}
+
+// This model works forward from README.md's rules, so it also knows which laps don't get home. It
+// shares no rule with `blow`. Each parcel flies all the way to its next junction at once, and its
+// time is when it gets to the middle of its room.
+data Parcel { layers: Stack, room: Room, heading: Heading, time: Int }
+
+// The ways on from a room, with any spout last. There are none for a parcel that would be lost.
+fn exits(board: Board, room: Room, heading: Heading) -> List<Heading> {
+  if room.row is not 0..=4 { return [] }
+
+  match board.at(room) {
+    some(:junction(outlet)) => if dot(heading, outlet) < 0 { [] } else { [outlet] }
+    some(:fork(spout)) => if dot(heading, spout) != 0 { [] } else { [heading, spout] }
+    some(:bend(slant)) => {
+      sign = if slant == :rising { -1 } else { 1 }
+      Heading.all.filter(way => (way.dx, way.dy) == (sign * heading.dy, sign * heading.dx))
+    }
+    else => [heading]
+  }
+}
+
+fn dot(one: Heading, other: Heading) -> Int { one.dx * other.dx + one.dy * other.dy }
+
+// Whether the tubes run there, however thin the parcel is.
+fn could_reach(board: Board, parcel: Parcel, goal: Room) -> Bool {
+  var reached: List<(Room, Heading)> = [(parcel.room, parcel.heading)], done = 0
+  while copy reached.get(done) is some((room, heading)) {
+    for way in exits(board, room, heading) {
+      if not reached.has((room.next(way), way)) { reached.push((room.next(way), way)) }
+    }
+
+    done += 1
+  }
+
+  reached.any(((room, _)) => room == goal)
+}
+
+fn Parcel.passes_on(self, layers: Stack, heading: Heading, delay: Int = 0) -> Parcel {
+  Parcel { layers, room: @room.next(heading), heading, time: @time + delay + 4 + 2 * layers.size }
+}
+
+// Where the parcel's parts next have to stop, or none if one is lost on the way.
+fn next_stops(board: Board, parcel: Parcel) -> List<Parcel>? {
+  Parcel { layers, room, heading, .. } = parcel
+  if room == home { return [parcel] }
+  ways = exits(board, room, heading)
+  onward = try ways.first()
+  tile = board.at(room)
+  if tile is some(:junction(_)) { return [parcel] }
+
+  top = layers.size - 1
+  if ways is [_, spout] and top > 0 {
+    rest = try next_stops(board, parcel.passes_on(layers[..top], onward))
+    return rest + try next_stops(board, parcel.passes_on(layers[top..], spout))
+  }
+
+  next_stops(
+    board,
+    if tile == :hairpin(heading.axis()) {
+      parcel.passes_on(layers.reversed(), onward, delay: 10)
+    } else if tile == :twist(heading.axis()) and top > 0 {
+      parcel.passes_on(layers[..top - 1] + [layers[top], layers[top - 1]], onward)
+    } else {
+      parcel.passes_on(layers, onward, delay: if tile == :in_tray(heading.axis()) { 50 } else { 0 })
+    },
+  )
+}
+
+fn arrival_by_the_rules(board: Board) -> Parcel? {
+  sides: List<Heading> = [:up, :right, :left, :down]
+  var waiting =
+    try next_stops(board, Parcel { layers: lunch, room: inlet, heading: :down, time: 6 })
+  var opened = List<Room>()
+  while waiting.any(parcel => parcel.room != home) {
+    ready = copy try waiting.last_where(parcel => {
+      waiting.all(other => other.room == parcel.room or not could_reach(board, other, parcel.room))
+    })
+
+    if ready.room == home or opened.has(ready.room) { return none }
+    opened.push(ready.room)
+
+    queue = sides
+      .flat_map(side => waiting.filter(it => it.room == ready.room and it.heading == side))
+      .sorted_by(it => it.time)
+    outlet = exits(board, ready.room, ready.heading)[0]
+    piled = queue[queue.size - 1].passes_on(queue.flat_map(it => it.layers), outlet)
+    waiting = waiting.filter(it => it.room != ready.room) + try next_stops(board, piled)
+  }
+
+  waiting[0]
+}
+
+// Returns whether the lap gets home.
+fn expect_lap_by_the_rules(board: Board) -> Bool {
+  (lap, arrival) = (blow(board, lunch), arrival_by_the_rules(board))
+  expect lap.delivery() == arrival?.layers
+  if arrival is some(parcel) {
+    expect lap.legs.last()?.leaving.time_at_middle() == parcel.time
+  }
+
+  arrival is not none
+}
+
+test "as the tubes get tangled, a lap is refused exactly when the rules say so" (seed: u32) {
+  set_time_limit(120s)
+  tiles = Kind.all.flat_map(kind => kind.sample.rotations())
+  var board = Board("..R..\n.....\n.....\n....."), rng = random.new(seed)
+  for _ in 0..1000 {
+    changed = board.with_tile(offices[rng.below(offices.size)], tiles[rng.below(tiles.size)])
+    if not expect_lap_by_the_rules(changed) { continue }
+
+    // A change that cuts the route short is dropped, or no tangle would last.
+    if blow(changed, lunch).legs.size + 2 >= blow(board, lunch).legs.size { board = changed }
   }
 }
