@@ -39,9 +39,6 @@ fn choose(position: Position, order: Stack, your_turns: [Turn], manner: Manner) 
   var whim = random.stream(menu.find(order) else 0, position.laps)
   whim.shuffle(edit choices)
 
-  // The choices off the route haven't been tried, and one of them may jam.
-  choices.retain(choice => position.after(choice.move) is not none)
-
   is_polite = manner.is_polite_at(position)
   if choices.first_where(choice => choice.made == order) is some(winner) {
     if not is_polite or choices.all(choice => choice.made == order) { return winner.move }

@@ -55,14 +55,14 @@ fn index_of(room: Room) -> Int { room.row * column_count + room.column }
 // Whether any run of tube takes a piece that's entering `from` on to `goal`.
 pub fn Board.leads_to(self, from: Room, heading: Heading, goal: Room) -> Bool {
   var open: List<(Room, Heading)> = [(from, heading)]
-  var is_seen = List.filled(@tiles.size * Heading.all.size, false)
+  var seen = List<Int>()
   while open.pop() is some((room, way_in)) {
     if room == goal { return true }
     if not room.is_inside() { continue }
 
     entrance = index_of(room) * Heading.all.size + Int(way_in)
-    if is_seen[entrance] { continue }
-    is_seen[entrance] = true
+    if seen.has(entrance) { continue }
+    seen.push(entrance)
 
     onward = way_out(@at(room), way_in) else continue
     open.push((room.next(onward), onward))

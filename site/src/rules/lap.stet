@@ -82,38 +82,34 @@ fn advance(board: Board, edit flying: List<Piece>, index: Int, edit legs: List<L
 
   claim if succeeds { is_up_to_date(legs, flying) }
 
-  piece = copy flying[index]
-  tile = board.at(piece.room)
-  if not piece.room.is_inside() { fail Mishap { trouble: :through_the_roof, piece } }
+  room = flying[index].room
+  tile = board.at(room)
+  if not room.is_inside() {
+    fail Mishap { trouble: :through_the_roof, piece: flying[index] }
+  }
 
   if tile is some(:junction(outlet)) {
-    (arrivals, others) = split_by_room(flying, piece.room)
+    arrivals = take_from(edit flying, room)
     check_junction(board, arrivals, legs)
     piled = pile(arrivals, outlet)
     for entering in arrivals { legs.push(Leg { entering, leaving: piled }) }
-    flying = others
     flying.push(piled)
   } else {
+    piece = flying.remove(index)
     onward = way_out(tile, piece.heading) else fail Mishap { trouble: :wrong_way, piece }
     parts = piece.through(tile, onward)
     for leaving in parts { legs.push(Leg { entering: piece, leaving }) }
-    flying.remove(index)
-    flying.extend(parts)
+    flying.append(parts)
   }
 }
 
-// The pieces that are in this room, and then the rest.
-fn split_by_room(flying: [Piece], room: Room) -> (List<Piece>, List<Piece>) {
-  claim every filling: Filling {
-    tally(result.0, filling) + tally(result.1, filling) == tally(flying, filling)
-  }
+// Removes the pieces that are in this room, and returns them.
+fn take_from(edit flying: List<Piece>, room: Room) -> List<Piece> {
+  claim is_permutation(result + flying, old flying)
 
-  var here = List<Piece>(), elsewhere = List<Piece>()
-  for piece in flying {
-    if piece.room == room { here.push(piece) } else { elsewhere.push(piece) }
-  }
-
-  (here, elsewhere)
+  here = flying.filter(piece => piece.room == room)
+  flying.retain(piece => piece.room != room)
+  here
 }
 
 // A junction opens once in a lap. Tubes merge nowhere else, so that's why every lap comes to an

@@ -2,13 +2,15 @@
 import ./board { Board }
 import ./grid { Room, floor_count, offices }
 import ./lap { Lap, blow }
-import ./sandwich { Stack, is_whole, menu }
+import ./sandwich { Stack, is_on_the_menu, is_whole, menu }
 import ./tiles { Kind, Tile }
 
 pub const laps_per_floor = 3
 pub const last_lap = laps_per_floor * floor_count
 
 const every_tile: List<Tile> = Kind.all.flat_map(kind => kind.sample.rotations())
+
+const every_move: List<Move> = offices.flat_map(room => every_tile.map(tile => Move { room, tile }))
 
 pub type Player = you | basement
 
@@ -97,28 +99,53 @@ pub fn Position.after(self, move: Move) -> Position? {
   Position { board, sandwich, seen: @seen + [sandwich], laps: @laps + 1, warm_room: move.room }
 }
 
-// Every legal move. Those off the route aren't tried, so now and then it also has one that would
-// leave two junctions waiting for each other.
+// Whether some legal move makes this sandwich.
+pub spec fn Position.can_make(self, stack: Stack) -> Bool {
+  any move: Move { @after(move) is some(next) and next.sandwich == stack }
+}
+
+// Even the moves that are off the route have to be tried, since a tile there can leave two
+// junctions waiting for each other.
 pub fn Position.choices(self) -> List<Choice> {
-  untouched = blow(@board, @sandwich)
-  var found = List<Choice>()
-  for room in offices {
-    // Off the route, a tile can't change what this lap makes.
-    is_on_route = untouched.visits(room)
-    for tile in every_tile {
-      move = Move { room, tile }
-      if @objection(move) is not none { continue }
-      delivery = if is_on_route { @preview(move).delivery() } else { untouched.delivery() }
-      if delivery is some(made) { found.push(Choice { move, made }) }
-    }
+  // It has every legal move and no other, each with the sandwich that it makes.
+  claim every choice in result { @after(choice.move)?.sandwich == choice.made }
+  claim every move: Move {
+    if @after(move) is some(next) { result.has(Choice { move, made: next.sandwich }) }
   }
 
-  found
+  proof every_move_is_listed()
+  every_move.filter_map(move => Choice { move, made: try @after(move)?.sandwich })
+}
+
+proof fn every_move_is_listed() {
+  claim every move: Move {
+    if move.room.is_office() { every_move.has(move) }
+  }
+
+  prove every tile: Tile { every_tile.has(tile) }
+  prove every room: Room {
+    if room.is_office() { offices.has(room) }
+  }
+
+  prove every room in offices {
+    every tile in every_tile { every_move.has(Move { room, tile }) }
+  }
 }
 
 // Every sandwich that the next move could make.
 pub fn Position.within_reach(self) -> List<Stack> {
+  claim every stack in result { @laps < 12 and @can_make(stack) }
+  claim every move: Move {
+    if @laps < 12 and @after(move) is some(next) { result.has(next.sandwich) }
+  }
+
   if @laps >= last_lap { return [] }
-  choices = @choices()
-  menu.filter(stack => choices.any(choice => choice.made == stack))
+  made = @choices().map(choice => choice.made)
+  prove every stack in made { @can_make(stack) and is_whole(stack) }
+  prove every stack in made { menu.has(stack) } by { is_on_the_menu(stack) }
+  prove every move: Move {
+    if @after(move) is some(next) { made.has(next.sandwich) }
+  }
+
+  menu.filter(stack => made.has(stack))
 }

@@ -48,3 +48,10 @@ test "the choices are exactly the legal moves, and there always is one" {
     position = played(position, [(rng.choice(legal) else panic("no legal move")).move])
   }
 }
+
+test "a tile off the route isn't among the choices if it would jam the lap" {
+  position = position_of("..7Dv ..... ..D<< ..R..")
+  jam = move(105, :junction(:up))
+  expect position.objection(jam) is none and position.after(jam) is none
+  expect position.choices().all(choice => choice.move != jam)
+}

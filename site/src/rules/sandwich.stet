@@ -24,6 +24,8 @@ pub fn is_whole(stack: [Filling]) -> Bool {
     and stack.has(:toast)
 }
 
+pub proof fn is_on_the_menu(stack: Stack) { claim menu.has(stack) == is_whole(stack) }
+
 // How many layers are just where the order wants them.
 pub fn layers_in_place(stack: [Filling], order: [Filling]) -> Int {
   var count = 0
