@@ -21,6 +21,20 @@ pub table manner_in(round_number: Int) -> Manner {
 pub fn Manner.is_polite_at(self, position: Position) -> Bool { position.laps / 2 < @polite_turns }
 
 pub fn reply(round: Round, manner: Manner) -> Move {
+  spec position = round.position
+  spec wins = position.after(result)?.sandwich == round.basement_order
+  claim position.after(result) is not none
+
+  // Once it has had its polite turns, it takes any win that's there.
+  claim if position.laps >= 2 * manner.polite_turns and position.can_make(round.basement_order) {
+    wins
+  }
+
+  // Until then it only wins if every legal move does.
+  claim if position.laps < 2 * manner.polite_turns and wins {
+    position.must_make(round.basement_order)
+  }
+
   choose(round.position, round.basement_order, round.turns_by(:you), manner)
 }
 
@@ -32,13 +46,13 @@ pub proof fn reply_ignores_your_order(round: Round, other_order: Stack, manner: 
 fn choose(position: Position, order: Stack, your_turns: [Turn], manner: Manner) -> Move {
   // A move that's refused would leave you waiting for ever.
   claim position.after(result) is not none
+  claim if position.after(result)?.sandwich == order {
+    not manner.is_polite_at(position) or position.must_make(order)
+  } else {
+    manner.is_polite_at(position) or not position.can_make(order)
+  }
 
-  var choices = position.choices()
-
-  // Its whims aren't drawn from the night's seed, since that dealt your order too.
-  var whim = random.stream(menu.find(order) else 0, position.laps)
-  whim.shuffle(edit choices)
-
+  var choices = shuffled_choices(position, order)
   is_polite = manner.is_polite_at(position)
   if choices.first_where(choice => choice.made == order) is some(winner) {
     if not is_polite or choices.all(choice => choice.made == order) { return winner.move }
@@ -55,6 +69,23 @@ fn choose(position: Position, order: Stack, your_turns: [Turn], manner: Manner) 
   }) else panic("there's always a legal move")
 
   best.move
+}
+
+fn shuffled_choices(position: Position, order: Stack) -> List<Choice> {
+  claim every choice in result { position.after(choice.move)?.sandwich == choice.made }
+  claim if position.can_make(order) { result.any(choice => choice.made == order) }
+  claim position.must_make(order) or result.any(choice => choice.made != order)
+
+  var choices = position.choices()
+
+  // Its whims aren't drawn from the night's seed, since that dealt your order too.
+  var whim = random.stream(menu.find(order) else 0, position.laps)
+  whim.shuffle(edit choices)
+  prove every move: Move {
+    if position.after(move) is some(next) { choices.has(Choice { move, made: next.sandwich }) }
+  }
+
+  choices
 }
 
 // The chance that this choice serves your order, or leaves you a move that does.

@@ -2,8 +2,8 @@
 import random
 import ./board { Board }
 import ./position { Player, Position }
-import ./round { Round }
-import ./sandwich { menu }
+import ./round { Round, is_fair_order }
+import ./sandwich { Stack, is_whole, menu }
 
 pub const rounds_to_win = 3
 
@@ -19,10 +19,18 @@ const plans = [
 // `earlier_winners` has who took each round before this one.
 pub data Night { seed: u32, earlier_winners: List<Player>, round: Round }
 
-pub fn Night.new(seed: u32) -> Night { Night { seed, earlier_winners: [], round: deal(seed, 1) } }
+pub fn Night.new(seed: u32) -> Night {
+  claim result.round.is_fair_deal()
+
+  Night { seed, earlier_winners: [], round: deal(seed, 1) }
+}
 
 // The start of the round that follows these, or none if they've decided the night.
 pub fn Night.after_rounds(seed: u32, winners: [Player]) -> Night? {
+  claim if result is some(night) {
+    night.round.is_fair_deal() and night.earlier_winners == winners
+  }
+
   if Player.all.any(player => winners.count(winner => winner == player) >= rounds_to_win) {
     return none
   }
@@ -30,13 +38,28 @@ pub fn Night.after_rounds(seed: u32, winners: [Player]) -> Night? {
   Night { seed, earlier_winners: winners, round: deal(seed, winners.size + 1) }
 }
 
-// The two orders differ, and the first move can't make either.
 fn deal(seed: u32, number: Int) -> Round {
+  claim result.is_fair_deal()
+
   var rng = random.stream(seed, number)
   position = Position(Board(plans[number - 1]), menu[rng.below(menu.size)])
-  too_easy = position.within_reach() + [position.sandwich]
-  orders = rng.sample(menu.filter(order => not too_easy.has(order)), 2)
+  orders = rng.sample(fair_orders(position), 2)
   Round { position, your_order: orders[0], basement_order: orders[1] }
+}
+
+fn fair_orders(start: Position) -> List<Stack> {
+  proved require start.laps == 0
+  claim every order in result { is_fair_order(order, start) }
+  claim result.all_distinct(order => order)
+
+  too_easy = start.within_reach() + [start.sandwich]
+  prove menu.all_distinct(order => order)
+  prove every order in menu { is_whole(order) }
+  prove every order in menu {
+    if start.can_make(order) { too_easy.has(order) }
+  }
+
+  menu.filter(order => not too_easy.has(order))
 }
 
 pub fn Night.round_number(self) -> Int { @earlier_winners.size + 1 }
@@ -51,6 +74,12 @@ pub fn Night.champion(self) -> Player? {
 
 // Does nothing if this round isn't over, or the night is.
 pub fn Night.start_next_round(edit self) {
+  claim if (old @round).verdict() is some(verdict) and old @champion() is none {
+    @round.is_fair_deal() and @earlier_winners == old @earlier_winners + [verdict.winner()]
+  } else {
+    identical(self, old self)
+  }
+
   verdict = @round.verdict() else return
   if @champion() is not none { return }
   @earlier_winners.push(verdict.winner())

@@ -104,6 +104,13 @@ pub spec fn Position.can_make(self, stack: Stack) -> Bool {
   any move: Move { @after(move) is some(next) and next.sandwich == stack }
 }
 
+// Whether every legal move does.
+pub spec fn Position.must_make(self, stack: Stack) -> Bool {
+  every move: Move {
+    if @after(move) is some(next) { next.sandwich == stack }
+  }
+}
+
 // Even the moves that are off the route have to be tried, since a tile there can leave two
 // junctions waiting for each other.
 pub fn Position.choices(self) -> List<Choice> {

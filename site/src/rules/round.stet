@@ -1,7 +1,7 @@
 // One round: the two secret orders, the turns so far, and who has won.
 import ./lap { Lap }
 import ./position { Move, Player, Position, last_lap }
-import ./sandwich { Stack, crumbs_for }
+import ./sandwich { Stack, crumbs_for, is_whole }
 
 // What anyone watching could tell about a turn. The mover had let the sandwiches in `seen` go by,
 // and made one out of all those that were on offer.
@@ -24,6 +24,19 @@ pub fn Verdict.winner(self) -> Player {
 
 pub fn Round.order_of(self, player: Player) -> read Stack {
   if player == :you { @your_order } else { @basement_order }
+}
+
+// Nobody has moved, the two orders differ, and neither is the sandwich or one move away from it.
+pub spec fn Round.is_fair_deal(self) -> Bool {
+  @turns.is_empty()
+    and @position.laps == 0
+    and @your_order != @basement_order
+    and is_fair_order(@your_order, @position)
+    and is_fair_order(@basement_order, @position)
+}
+
+pub spec fn is_fair_order(order: Stack, start: Position) -> Bool {
+  is_whole(order) and order != start.sandwich and not start.can_make(order)
 }
 
 pub fn Round.turns_by(self, player: Player) -> List<Turn> {
