@@ -1,8 +1,8 @@
 // What you could work out about the basement's order, in the way that it works out yours.
 import ../basement/deduction { Hunch, deduce }
-import ../basement/opponent { Manner }
+import ../basement/opponent { Manner, reply }
 import ../rules/position { Move }
-import ../rules/round { Round }
+import ../rules/round { Round, Turn }
 import ../rules/sandwich { Stack }
 
 pub fn suspect(round: Round, manner: Manner) -> Hunch {
@@ -12,18 +12,62 @@ pub fn suspect(round: Round, manner: Manner) -> Hunch {
   deduce(round.turns_by(:basement), polite_turns: manner.polite_turns, ruled_out: ruled_out)
 }
 
-// The orders that you can tell the basement doesn't hold.
+// Whether you can tell that the basement doesn't hold this order, for one of README.md's reasons.
+spec fn is_ruled_out(order: Stack, round: Round, manner: Manner) -> Bool {
+  order == round.your_order
+    or round.position.seen.has(order)
+    or was_never_dealt(order, round)
+    or was_passed_up(order, round.turns_by(:basement), manner)
+}
+
+spec fn was_never_dealt(order: Stack, round: Round) -> Bool {
+  first =
+    round.turns.first() else return round.position.laps < 12 and round.position.can_make(order)
+  first.on_offer.has(order)
+}
+
+spec fn was_passed_up(order: Stack, its_turns: [Turn], manner: Manner) -> Bool {
+  any index, turn in its_turns { index >= manner.polite_turns and turn.on_offer.has(order) }
+}
+
 fn impossible_orders(round: Round, manner: Manner) -> List<Stack> {
+  claim every order: Stack { result.has(order) == is_ruled_out(order, round, manner) }
+
   // Nobody is dealt an order that the first move could make.
   never_dealt = round.turns.first()?.on_offer else round.position.within_reach()
 
   // Once it has stopped being polite, it takes any win that's there.
   var passed_up = List<Stack>()
-  for index, turn in round.turns_by(:basement) {
+  its_turns = round.turns_by(:basement)
+  for index, turn in its_turns {
+    invariant every order: Stack {
+      passed_up.has(order) == was_passed_up(order, its_turns[..index], manner)
+    }
+
     if index >= manner.polite_turns { passed_up += turn.on_offer }
   }
 
   round.position.seen + [round.your_order] + never_dealt + passed_up
+}
+
+// The notes never rule out the basement's real order. The next two lemmas show that this is so at
+// the deal, and after each move that doesn't end the round.
+spec fn is_truth_open(round: Round, manner: Manner) -> Bool {
+  not is_ruled_out(round.basement_order, round, manner)
+    and round.turns.size == round.position.laps
+    and round.turns_by(:basement).size == round.position.laps / 2
+}
+
+pub proof fn truth_is_open_at_the_deal(round: Round, manner: Manner) {
+  require round.is_fair_deal()
+  claim is_truth_open(round, manner)
+}
+
+pub proof fn truth_stays_open(round: Round, move: Move, next: Round, manner: Manner) {
+  require is_truth_open(round, manner)
+  require round.position.mover() == :you or move == reply(round, manner)
+  require round.after(move) == next, next.verdict() is none
+  claim is_truth_open(next, manner)
 }
 
 // Your notes can't peek either.
@@ -38,8 +82,28 @@ pub proof fn notes_ignore_its_order(round: Round, other_order: Stack, move: Move
 
 // The orders with which the basement would take the round, on this move's lap or by its reply.
 pub fn dangers(round: Round, move: Move, manner: Manner) -> List<Stack> {
+  claim if round.position.after(move) is some(next) and next.sandwich != round.your_order {
+    is_trying = 2 * manner.polite_turns <= next.laps < 12
+    every order: Stack {
+      result.has(order) == (order == next.sandwich or (is_trying and next.can_make(order)))
+    }
+  } else {
+    result.is_empty()
+  }
+
   next = round.position.after(move) else return []
   if next.sandwich == round.your_order { return [] }
   if manner.is_polite_at(next) { return [next.sandwich] }
   next.within_reach() + [next.sandwich]
+}
+
+// Its reply never serves an order that wasn't ringed, unless it was polite and had no other move.
+pub proof fn no_reply_is_a_surprise(round: Round, move: Move, next: Round, manner: Manner) {
+  require round.after(move) == next, next.verdict() is none
+
+  spec order = round.basement_order
+  claim if reply(next, manner) returns answer and next.position.after(answer)?.sandwich == order {
+    dangers(round, move, manner).has(order)
+      or (manner.is_polite_at(next.position) and next.position.must_make(order))
+  }
 }

@@ -100,3 +100,10 @@ pub fn Round.play(edit self, move: Move) -> Lap? {
 
   before.preview(move)
 }
+
+// The round as `play` would leave it, for the claims that follow a round from move to move.
+pub fn Round.after(self, move: Move) -> Round? {
+  var round = self
+  _ = try round.play(move)
+  round
+}
