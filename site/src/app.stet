@@ -8,8 +8,15 @@ import ./desk/ticket { Ticket }
 import ./desk/tray { Tray }
 import ./game
 import ./keys
+import ./rules/diary { Diary }
+import ./rules/round { Round }
 import ./scene/scene { Scene }
 import ./sound
+import ./workbench
+
+// Only these two make a move, and each has claims about which move that is.
+claim never uses game.play except [workbench.send, game.make_reply]
+claim never uses Round.play except [game.play, Diary.replay]
 
 view Page() {
   <main

@@ -34,13 +34,20 @@ pub live last_stop = match @latest.round.verdict() {
 }
 
 pub fn play(move: Move) {
+  // The move that's saved is this one, and the lap that flies is its preview.
+  spec start = old @latest.round.position
+  claim before save() {
+    start.after(move) == @latest.round.position
+      and @flight is some(flight)
+      and (flight.before, flight.move, flight.lap) == (old @latest, move, start.preview(move))
+  }
+
   before = copy @latest
   lap = @latest.round.play(move) else return
-  save()
-
   duration = trails(@board, before.round.position.sandwich, lap)[0].arrival_at(@last_stop)
   @flight = Flight { before, move, lap, duration }
   @flight_time = 0.0
+  save()
 }
 
 pub fn land() { @flight = none }
@@ -92,5 +99,13 @@ task answer {
   run while @is_basement_thinking
 
   await sleep(1500ms)
+  make_reply()
+}
+
+fn make_reply() {
+  // Nothing goes into its move but this round as it stands, and `reply` can't peek at that.
+  claim before play(move) { move == reply(@round, manner_in(@night.round_number())) }
+  claim play.calls.size == 1
+
   play(reply(@round, @manner))
 }

@@ -1,7 +1,9 @@
 import json
-import test_tabs { becomes_true, css, open_blank_tab, wait }
-import ./helpers { draft, on_ticket, open_game, play_moves, text_of }
-import ./rules/grid { Room }
+import random
+import test_tabs { BrowserTab, becomes_true, css, open_blank_tab, wait }
+import ./helpers { draft, on_ticket, open_game, play_moves, saved_round, send_and_skip, text_of }
+import ./rules/grid { Room, offices }
+import ./rules/tiles { Kind }
 
 with test_tabs
 
@@ -53,4 +55,30 @@ test "the sandwich flies, unless less motion has been asked for" {
   wait(1s)
   expect (tab.attribute(pickle, "transform") == at_rest) == is_reduced
   expect becomes_true(8s, () => on_ticket(tab, "now") == "tomato on cheese on toast on pickle")
+}
+
+fn open_third_round(seed: u32) -> BrowserTab {
+  save = json.encode(Diary { seed, earlier_winners: [:you, :basement] })
+  open_game(save: save, browser: "seed {seed}")
+}
+
+test "the same clicks get the same replies and slips, whatever your order is" {
+  set_time_limit(120s)
+
+  // These seeds deal the same sandwich as seed 1, and the same order to the basement.
+  twin = u32(each(110, 598, 876, 1002))
+  (one, other) = (open_third_round(1), open_third_round(twin))
+  expect saved_round(one).your_order != saved_round(other).your_order
+
+  var rng = random.new(twin)
+  while [one, other].all(tab => text_of(tab, ".report") != "The round is over.") {
+    expect saved_round(one).turns == saved_round(other).turns
+    expect text_of(one, ".slip") == text_of(other, ".slip")
+
+    (kind, room) = (Kind.all[rng.below(Kind.all.size)], offices[rng.below(offices.size)])
+    for tab in [one, other] {
+      draft(tab, kind.title, room.number())
+      if not tab.is_disabled("Send it") { send_and_skip(tab) }
+    }
+  }
 }

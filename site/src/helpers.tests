@@ -9,8 +9,8 @@ import ./rules/round { Round }
 //   301 bend   302 fork                             305 bend
 //              202 junction                         205 bend
 //              102 bend                  104 bend
-pub fn open_game(save: Str = `{"seed": 1}`) -> BrowserTab {
-  tab = open_blank_tab()
+pub fn open_game(save: Str = `{"seed": 1}`, browser: Str = "yours") -> BrowserTab {
+  tab = open_blank_tab(browser: browser)
   tab.store(:local, "night", save)
 
   // With the sound on, a test needs Chromium, which is slower than the simulated browser.

@@ -49,6 +49,11 @@ pub fn erase() {
 }
 
 pub fn send() {
+  // It sends the move whose lap is being previewed, and only on your turn.
+  spec position = old game.position
+  claim before game.play(move) { old @draft == some(:tried(move, position.preview(move))) }
+  claim before game.play(_) { old game.flight is none and position.mover() == :you }
+
   if @delivery is none { return }
   some(:tried(move, _)) = copy @draft else return
   erase()

@@ -12,6 +12,10 @@ pub type Draft = nothing_to_rotate | objected(Objection) | tried(Move, Lap)
 
 // What the tool does in this room, once it has been given some extra quarter turns.
 pub fn draft_for(position: Position, tool: Tool, room: Room, turns: Size) -> Draft {
+  claim if result is :tried(move, lap) {
+    move.room == room and position.objection(move) is none and lap == position.preview(move)
+  }
+
   first = match tool {
     :lay(kind) => best_fit(position, kind, room)
     :wrench => position.board.at(room) else return :nothing_to_rotate

@@ -2,12 +2,15 @@
 import ../basement/slips { deductions }
 import ../basement/story
 import ../game
+import ../rules/night { Night }
 import ../rules/position { laps_per_floor }
 import ../rules/round { Round }
+import ../rules/sandwich { Stack }
 
 data Slip { heading: Text, words: Text, guess: Text? = none }
 
-fn slips_for(round: Round, round_number: Int) -> List<Slip> {
+fn slips_for(night: Night) -> List<Slip> {
+  (round, round_number) = (night.round, night.round_number())
   var slips: List<Slip> = [
     Slip { heading: "Round {round_number}", words: story.greeting(round_number) },
   ]
@@ -36,7 +39,15 @@ fn slips_for(round: Round, round_number: Int) -> List<Slip> {
   slips
 }
 
-live received = slips_for(game.round, game.night.round_number())
+// While a round is on, no slip depends on your order, or on the seed that dealt it.
+pub proof fn slips_ignore_your_order(night: Night, other_order: Stack, other_seed: u32) {
+  spec round = Round { ..night.round, your_order: other_order }
+  claim if round.verdict() is none and night.round.verdict() is none {
+    slips_for(night) == slips_for(Night { ..night, seed: other_seed, round })
+  }
+}
+
+live received = slips_for(game.night)
 
 pub view Spike() {
   <section

@@ -107,3 +107,12 @@ pub fn Round.after(self, move: Move) -> Round? {
   _ = try round.play(move)
   round
 }
+
+// Until somebody is served, neither order has any say in the position that a move leaves, or in the
+// turn that's recorded.
+pub proof fn play_ignores_the_orders(round: Round, other: Round, move: Move) {
+  require other.position == round.position and other.turns == round.turns
+  claim if round.after(move) is some(next) and other.after(move) is some(other_next) {
+    other_next.position == next.position and other_next.turns == next.turns
+  }
+}
