@@ -1,5 +1,5 @@
 // Which tile is in which room.
-import ./grid { Heading, Room, column_count, row_count }
+import ./grid { Door, Room, column_count, door_count, row_count, there_are_few_doors }
 import ./tiles { Tile, way_out }
 
 pub type Board { tiles: List<Tile?> }
@@ -52,21 +52,26 @@ pub fn Board.with_tile(self, room: Room, tile: Tile) -> Board {
 
 fn index_of(room: Room) -> Int { room.row * column_count + room.column }
 
-// Whether any run of tube takes a piece that's entering `from` on to `goal`.
-pub fn Board.leads_to(self, from: Room, heading: Heading, goal: Room) -> Bool {
-  var open: List<(Room, Heading)> = [(from, heading)]
-  var seen = List<Int>()
-  while open.pop() is some((room, way_in)) {
+pub spec fn Board.has_junction(self, room: Room) -> Bool { @at(room) is some(:junction(_)) }
+
+// Whether any run of tube takes a piece on from this door to `goal`.
+pub fn Board.leads_to(self, from: Door, goal: Room) -> Bool {
+  claim terminates
+
+  var open: List<Door> = [from], seen = List<Door>()
+  while open.pop() is some(door) {
+    invariant seen.all_distinct(it => it) and every it in seen { it.room.is_inside() }
+    invariant seen.size <= door_count
+    decreases (door_count - seen.size, open.size)
+
+    room = door.room
     if room == goal { return true }
-    if not room.is_inside() { continue }
+    if not room.is_inside() or seen.has(door) { continue }
+    seen.push(door)
+    proof there_are_few_doors(seen)
 
-    entrance = index_of(room) * Heading.all.size + Int(way_in)
-    if seen.has(entrance) { continue }
-    seen.push(entrance)
-
-    onward = way_out(@at(room), way_in) else continue
-    open.push((room.next(onward), onward))
-    if @at(room) is some(:fork(spout)) { open.push((room.next(spout), spout)) }
+    open.push(room.exit(way_out(@at(room), door.heading) else continue))
+    if @at(room) is some(:fork(spout)) { open.push(room.exit(spout)) }
   }
 
   false

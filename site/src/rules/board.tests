@@ -23,8 +23,8 @@ test "four quarter turns bring a tile back, and none changes its kind" (tile: Ti
 
 test "a fork's tubes lead both ways, and never backward" {
   board = Board("..R..\n.....\n.....\n.....")
-  expect board.leads_to(inlet, :down, Room.numbered(405))
-  expect board.leads_to(inlet, :down, home)
-  expect not board.leads_to(inlet, :down, Room.numbered(402))
-  expect not board.leads_to(Room.numbered(303), :down, inlet)
+  expect board.leads_to(Door { room: inlet, heading: :down }, Room.numbered(405))
+  expect board.leads_to(Door { room: inlet, heading: :down }, home)
+  expect not board.leads_to(Door { room: inlet, heading: :down }, Room.numbered(402))
+  expect not board.leads_to(Door { room: Room.numbered(303), heading: :down }, inlet)
 }

@@ -55,3 +55,23 @@ pub fn Room.number(self) -> Int { (floor_count - @row) * 100 + @column }
 pub fn Room.numbered(number: Int) -> Room {
   Room { column: number % 100, row: floor_count - number / 100 }
 }
+
+// The way into a room, for a piece that has this heading.
+pub data Door { room: Room, heading: Heading }
+
+pub const door_count = column_count * row_count * Heading.all.size
+
+// The door that a piece comes to, if it leaves this room with this heading.
+pub fn Room.exit(self, heading: Heading) -> Door { Door { room: @next(heading), heading } }
+
+pub proof fn there_are_few_doors(doors: [Door]) {
+  require doors.all_distinct(door => door), every door in doors { door.room.is_inside() }
+  claim doors.size <= door_count
+
+  pigeonhole_in_range(
+    doors,
+    door => (door.room.row * column_count + door.room.column) * 4 + Int(door.heading),
+    0,
+    door_count,
+  )
+}

@@ -2,6 +2,8 @@
 import ./board { Board }
 import ./grid { Room, home, inlet }
 import ./pieces { Leg, Piece, pile, tally }
+import ./proofs/ending { a_step_nears_the_end, are_on_runs, rooms_left, steps_left }
+import ./proofs/steps { Stage }
 import ./sandwich { Filling, Stack }
 import ./tiles { way_out }
 
@@ -15,6 +17,8 @@ pub type Ending = home(Stack) | astray(Mishap)
 pub data Lap { legs: List<Leg>, ending: Ending }
 
 pub fn blow(board: Board, sandwich: Stack) -> Lap {
+  claim terminates
+
   // No layer is ever lost or duplicated.
   claim if result.ending is :home(stack) { is_permutation(stack, sandwich) }
 
@@ -39,6 +43,7 @@ pub fn Lap.delivery(self) -> Stack? {
 pub fn Lap.visits(self, room: Room) -> Bool { @legs.any(leg => leg.entering.room == room) }
 
 fn fly_home(board: Board, sandwich: Stack, edit legs: List<Leg>) -> Piece fails Mishap {
+  claim terminates
   claim if succeeds {
     result.room == home and is_permutation(result.layers, sandwich)
   }
@@ -52,10 +57,15 @@ fn fly_home(board: Board, sandwich: Stack, edit legs: List<Leg>) -> Piece fails 
     // So when the loop ends, the last leg is the one that brought the whole sandwich home.
     invariant (flying.size == 1 and flying[0].room == inlet) or is_up_to_date(legs, flying)
 
+    invariant are_on_runs(board, flying)
+    decreases (rooms_left(Stage { flying, legs }), steps_left(board, flying))
+
     // If no piece can move, some junctions are waiting for each other.
     next = flying.find_where(piece => can_move(board, piece, flying))
       else fail Mishap { trouble: :circling, piece: flying[0] }
+    spec before = Stage { flying, legs }
     advance(board, edit flying, next, edit legs)
+    proof a_step_nears_the_end(board, before.step_to(Stage { flying, legs }, board, next))
   }
 
   flying[0]
@@ -69,18 +79,23 @@ spec fn is_up_to_date(legs: [Leg], flying: [Piece]) -> Bool {
 // A junction stays shut for as long as a piece elsewhere has a way to it.
 fn can_move(board: Board, piece: Piece, flying: [Piece]) -> Bool {
   if board.at(piece.room) is not some(:junction(_)) { return piece.room != home }
-  flying.all(
-    other => other.room == piece.room or not board.leads_to(other.room, other.heading, piece.room)
-  )
+  flying.all(other => other.room == piece.room or not board.leads_to(other.door(), piece.room))
 }
 
 // Takes one piece through its room, along with any others that are in the same junction.
 fn advance(board: Board, edit flying: List<Piece>, index: Int, edit legs: List<Leg>) fails Mishap {
+  require 0 <= index < flying.size
+  claim terminates
   claim if succeeds {
     every filling: Filling { tally(flying, filling) == tally(old flying, filling) }
   }
 
   claim if succeeds { is_up_to_date(legs, flying) }
+
+  spec before = old Stage { flying, legs }
+  claim if succeeds {
+    before.step_to(Stage { flying, legs }, board, index).is_lawful(board)
+  }
 
   room = flying[index].room
   tile = board.at(room)
@@ -91,6 +106,7 @@ fn advance(board: Board, edit flying: List<Piece>, index: Int, edit legs: List<L
   if tile is some(:junction(outlet)) {
     arrivals = take_from(edit flying, room)
     check_junction(board, arrivals, legs)
+    prove arrivals.has(old flying[index]) and not before.has_worked(room)
     piled = pile(arrivals, outlet)
     for entering in arrivals { legs.push(Leg { entering, leaving: piled }) }
     flying.push(piled)
@@ -101,20 +117,35 @@ fn advance(board: Board, edit flying: List<Piece>, index: Int, edit legs: List<L
     for leaving in parts { legs.push(Leg { entering: piece, leaving }) }
     flying.append(parts)
   }
+
+  spec step = before.step_to(Stage { flying, legs }, board, index)
+  prove step.is_recorded()
+  prove step.suits_its_tile(board)
+  prove is_permutation(step.taken + step.rest, old flying) and flying == step.rest + step.made
+  prove every filling: Filling { tally(step.made, filling) == tally(step.taken, filling) }
+  prove every filling: Filling {
+    tally(step.taken + step.rest, filling) == tally(old flying, filling)
+  }
 }
 
 // Removes the pieces that are in this room, and returns them.
 fn take_from(edit flying: List<Piece>, room: Room) -> List<Piece> {
   claim is_permutation(result + flying, old flying)
+  claim result == (old flying).filter(piece => piece.room == room)
+  claim flying == (old flying).filter(piece => piece.room != room)
 
   here = flying.filter(piece => piece.room == room)
   flying.retain(piece => piece.room != room)
   here
 }
 
-// A junction opens once in a lap. Tubes merge nowhere else, so that's why every lap comes to an
-// end.
+// A junction opens once in a lap.
 fn check_junction(board: Board, arrivals: [Piece], legs: [Leg]) fails Mishap {
+  claim succeeds == every piece in arrivals {
+    way_out(board.at(piece.room), piece.heading) is not none
+      and every leg in legs { leg.entering.room != piece.room }
+  }
+
   for piece in arrivals {
     if way_out(board.at(piece.room), piece.heading) is none {
       fail Mishap { trouble: :wrong_way, piece }

@@ -1,13 +1,15 @@
 // The pieces of a sandwich in flight, and what one room does to them. Time is counted in ticks.
-import ./grid { Heading, Room }
+import ./grid { Door, Heading, Room }
 import ./sandwich { Filling, Stack, with_top_two_swapped }
-import ./tiles { Tile }
+import ./tiles { Tile, way_out }
 
 const hairpin_ticks = 10
 const in_tray_ticks = 50
 
 // A piece that enters `room` at `time`.
 pub data Piece { layers: Stack, room: Room, heading: Heading, time: Int }
+
+pub fn Piece.door(self) -> Door { Door { room: @room, heading: @heading } }
 
 // One way through one room. A fork has a leg for each piece out, and a junction for each piece in.
 pub data Leg { entering: Piece, leaving: Piece }
@@ -32,9 +34,24 @@ fn Piece.sends(self, layers: Stack, heading: Heading, delay: Int = 0) -> Piece {
   Piece { layers, room: @room.next(heading), heading, time }
 }
 
+// Where the parts that come out of a room are, and how thick, if it isn't a junction.
+pub spec fn Piece.becomes(self, parts: [Piece], tile: Tile?) -> Bool {
+  if not @room.is_inside() { return false }
+  heading = way_out(tile, @heading) else return false
+  onward = @room.exit(heading)
+  if tile is some(:fork(spout)) and @layers.size > 1 {
+    parts is [rest, top]
+      and (rest.door(), rest.layers.size) == (onward, @layers.size - 1)
+      and (top.door(), top.layers.size) == (@room.exit(spout), 1)
+  } else {
+    parts is [whole] and (whole.door(), whole.layers.size) == (onward, @layers.size)
+  }
+}
+
 // What comes out of a room that isn't a junction.
 pub fn Piece.through(self, tile: Tile?, onward: Heading) -> List<Piece> {
   claim every filling: Filling { tally(result, filling) == @layers.count_of(filling) }
+  claim if @room.is_inside() and way_out(tile, @heading) == onward { @becomes(result, tile) }
 
   along = @heading.axis()
   match tile {
@@ -55,11 +72,16 @@ pub fn Piece.through(self, tile: Tile?, onward: Heading) -> List<Piece> {
 pub fn pile(arrivals: [Piece], outlet: Heading) -> Piece {
   require not arrivals.is_empty()
   claim every filling: Filling { result.layers.count_of(filling) == tally(arrivals, filling) }
+  claim result.layers.size == arrivals.sum(piece => piece.layers.size)
+  claim any piece in arrivals {
+    not piece.room.is_inside() or result.door() == piece.room.exit(outlet)
+  }
 
   queue = arrivals.sorted_by(piece => (piece.time_at_middle(), place_in_a_tie(piece.heading)))
   var layers = Stack()
   for done, piece in queue {
     invariant every filling: Filling { layers.count_of(filling) == tally(queue[..done], filling) }
+    invariant layers.size == queue[..done].sum(it => it.layers.size)
 
     layers.extend(piece.layers)
   }
