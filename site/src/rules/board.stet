@@ -2,6 +2,8 @@
 import ./grid { Door, Room, column_count, door_count, row_count, there_are_few_doors }
 import ./tiles { Tile, way_out }
 
+part proofs/reach
+
 pub type Board { tiles: List<Tile?> }
   claim @tiles.size == column_count * row_count
 
@@ -54,16 +56,45 @@ fn index_of(room: Room) -> Int { room.row * column_count + room.column }
 
 pub spec fn Board.has_junction(self, room: Room) -> Bool { @at(room) is some(:junction(_)) }
 
-// Whether any run of tube takes a piece on from this door to `goal`.
+// The doors that a room's tubes lead to from this one, with a fork's spout last.
+pub spec fn Board.doors_after(self, door: Door) -> [Door] {
+  if not door.room.is_inside() { return [] }
+  onward = way_out(@at(door.room), door.heading) else return []
+  some(:fork(spout)) = @at(door.room) else return [door.room.exit(onward)]
+  [door.room.exit(onward), door.room.exit(spout)]
+}
+
+// A number of rooms, which has no limit.
+pub spec data Distance { rooms: Int }
+
+pub spec fn Board.reaches_within(self, from: Door, goal: Room, rooms: Int) -> Bool {
+  decreases max(rooms, 0)
+
+  from.room == goal
+    or (rooms > 0 and any next in @doors_after(from) { @reaches_within(next, goal, rooms - 1) })
+}
+
+// Whether any run of tube goes on from this door to `goal`.
+pub spec fn Board.reaches(self, from: Door, goal: Room) -> Bool {
+  any distance: Distance { @reaches_within(from, goal, distance.rooms) }
+}
+
 pub fn Board.leads_to(self, from: Door, goal: Room) -> Bool {
   claim terminates
+  claim result == @reaches(from, goal)
 
   var open: List<Door> = [from], seen = List<Door>()
   while open.pop() is some(door) {
+    invariant every it in open {
+      if @reaches(it, goal) { @reaches(from, goal) }
+    }
+
+    invariant @is_explored(seen, open, from, goal)
     invariant seen.all_distinct(it => it) and every it in seen { it.room.is_inside() }
     invariant seen.size <= door_count
     decreases (door_count - seen.size, open.size)
 
+    proof reach_carries_back(self, door, goal)
     room = door.room
     if room == goal { return true }
     if not room.is_inside() or seen.has(door) { continue }
@@ -72,6 +103,10 @@ pub fn Board.leads_to(self, from: Door, goal: Room) -> Bool {
 
     open.push(room.exit(way_out(@at(room), door.heading) else continue))
     if @at(room) is some(:fork(spout)) { open.push(room.exit(spout)) }
+  }
+
+  prove every distance: Distance { not @reaches_within(from, goal, distance.rooms) } by {
+    no_way_is_missed(self, seen, from, goal, distance.rooms)
   }
 
   false

@@ -3,7 +3,10 @@ import ./board { Board }
 import ./grid { Room, home, inlet }
 import ./pieces { Leg, Piece, pile, tally }
 import ./proofs/ending { a_step_nears_the_end, are_on_runs, rooms_left, steps_left }
-import ./proofs/steps { Stage }
+import ./proofs/steps {
+  History, Stage, a_history_goes_on, a_history_is_a_witness, can_get_home, can_go_astray,
+  is_held_up,
+}
 import ./sandwich { Filling, Stack }
 import ./tiles { way_out }
 
@@ -27,6 +30,12 @@ pub fn blow(board: Board, sandwich: Stack) -> Lap {
     result.legs.last() is some(leg) and leg.leaving.room == home and leg.leaving.layers == stack
   }
 
+  claim if result.ending is :home(_) {
+    can_get_home(board, sandwich.size)
+  } else {
+    can_go_astray(board, sandwich.size)
+  }
+
   var legs = List<Leg>()
   arrival = fly_home(board, sandwich, edit legs) catch mishap {
     return Lap { legs, ending: :astray(mishap) }
@@ -43,31 +52,45 @@ pub fn Lap.delivery(self) -> Stack? {
 pub fn Lap.visits(self, room: Room) -> Bool { @legs.any(leg => leg.entering.room == room) }
 
 fn fly_home(board: Board, sandwich: Stack, edit legs: List<Leg>) -> Piece fails Mishap {
+  proved require legs.is_empty()
   claim terminates
   claim if succeeds {
     result.room == home and is_permutation(result.layers, sandwich)
   }
 
   claim if succeeds { legs.last() is some(leg) and leg.leaving == result }
+  claim if succeeds {
+    can_get_home(board, sandwich.size)
+  } else {
+    can_go_astray(board, sandwich.size)
+  }
 
   var flying: List<Piece> = [Piece { layers: sandwich, room: inlet, heading: :down, time: 0 }]
+  spec var history = History { steps: [], end: Stage { flying, legs } }
   while flying.size != 1 or flying[0].room != home {
     invariant every filling: Filling { tally(flying, filling) == sandwich.count_of(filling) }
 
     // So when the loop ends, the last leg is the one that brought the whole sandwich home.
     invariant (flying.size == 1 and flying[0].room == inlet) or is_up_to_date(legs, flying)
 
+    invariant history.is_lawful(board, sandwich.size) and history.end == Stage { flying, legs }
     invariant are_on_runs(board, flying)
     decreases (rooms_left(Stage { flying, legs }), steps_left(board, flying))
+
+    proof a_history_is_a_witness(board, sandwich.size, history)
 
     // If no piece can move, some junctions are waiting for each other.
     next = flying.find_where(piece => can_move(board, piece, flying))
       else fail Mishap { trouble: :circling, piece: flying[0] }
-    spec before = Stage { flying, legs }
     advance(board, edit flying, next, edit legs)
-    proof a_step_nears_the_end(board, before.step_to(Stage { flying, legs }, board, next))
+
+    spec step = history.end.step_to(Stage { flying, legs }, board, next)
+    proof a_step_nears_the_end(board, step)
+    proof a_history_goes_on(board, sandwich.size, history, step)
+    spec history = history.then(step)
   }
 
+  proof a_history_is_a_witness(board, sandwich.size, history)
   flying[0]
 }
 
@@ -78,6 +101,8 @@ spec fn is_up_to_date(legs: [Leg], flying: [Piece]) -> Bool {
 
 // A junction stays shut for as long as a piece elsewhere has a way to it.
 fn can_move(board: Board, piece: Piece, flying: [Piece]) -> Bool {
+  claim result == not is_held_up(piece, flying, board)
+
   if board.at(piece.room) is not some(:junction(_)) { return piece.room != home }
   flying.all(other => other.room == piece.room or not board.leads_to(other.door(), piece.room))
 }
@@ -85,6 +110,7 @@ fn can_move(board: Board, piece: Piece, flying: [Piece]) -> Bool {
 // Takes one piece through its room, along with any others that are in the same junction.
 fn advance(board: Board, edit flying: List<Piece>, index: Int, edit legs: List<Leg>) fails Mishap {
   require 0 <= index < flying.size
+  proved require not is_held_up(flying[index], flying, board)
   claim terminates
   claim if succeeds {
     every filling: Filling { tally(flying, filling) == tally(old flying, filling) }
@@ -95,6 +121,10 @@ fn advance(board: Board, edit flying: List<Piece>, index: Int, edit legs: List<L
   spec before = old Stage { flying, legs }
   claim if succeeds {
     before.step_to(Stage { flying, legs }, board, index).is_lawful(board)
+  }
+
+  claim if fails {
+    any piece in before.flying { before.loses(piece, board) }
   }
 
   room = flying[index].room
