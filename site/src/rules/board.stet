@@ -1,5 +1,5 @@
 // Which tile is in which room.
-import ./grid { Door, Room, column_count, door_count, row_count, there_are_few_doors }
+import ./grid { Door, Heading, Room, column_count, door_count, row_count, there_are_few_doors }
 import ./tiles { Tile, way_out }
 
 part proofs/reach
@@ -53,6 +53,17 @@ pub fn Board.with_tile(self, room: Room, tile: Tile) -> Board {
 }
 
 fn index_of(room: Room) -> Int { room.row * column_count + room.column }
+
+// The return pipe runs down both sides, and along the bottom to the middle.
+pub spec fn Board.has_return_pipe(self) -> Bool {
+  every room: Room {
+    if room.is_inside() and not room.is_office() { @at(room) == some(:junction(pipe_outlet(room))) }
+  }
+}
+
+spec fn pipe_outlet(room: Room) -> Heading {
+  if room.row < 4 or room.column == 3 { :down } else if room.column < 3 { :right } else { :left }
+}
 
 pub spec fn Board.has_junction(self, room: Room) -> Bool { @at(room) is some(:junction(_)) }
 

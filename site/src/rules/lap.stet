@@ -3,6 +3,7 @@ import ./board { Board }
 import ./grid { Room, home, inlet }
 import ./pieces { Leg, Piece, pile, tally }
 import ./proofs/ending { a_step_nears_the_end, are_on_runs, rooms_left, steps_left }
+import ./proofs/following { any_order_will_do }
 import ./proofs/steps {
   History, Stage, a_history_goes_on, a_history_is_a_witness, can_get_home, can_go_astray,
   is_held_up,
@@ -30,12 +31,19 @@ pub fn blow(board: Board, sandwich: Stack) -> Lap {
     result.legs.last() is some(leg) and leg.leaving.room == home and leg.leaving.layers == stack
   }
 
+  // It takes only lawful steps, and gives up only if a piece is lost or none can move.
   claim if result.ending is :home(_) {
     can_get_home(board, sandwich.size)
   } else {
     can_go_astray(board, sandwich.size)
   }
 
+  // It's never refused if moving the pieces in some other order would have got them home.
+  claim if board.has_return_pipe() and can_get_home(board, sandwich.size) {
+    result.ending is :home(_)
+  }
+
+  proof any_order_will_do(board, sandwich.size)
   var legs = List<Leg>()
   arrival = fly_home(board, sandwich, edit legs) catch mishap {
     return Lap { legs, ending: :astray(mishap) }

@@ -8,13 +8,20 @@ import ../tiles { way_out }
 import ./steps { Stage, Step }
 
 // No run is this long.
-const too_far = door_count + 2
+pub const too_far = door_count + 2
 
-// How a piece got to this door, or none if a run starts here.
-spec fn door_before(board: Board, door: Door) -> Door? {
-  if not door.room.is_inside() { return none }
+// A run starts at a door that no piece could go back through.
+pub spec fn starts_a_run(board: Board, door: Door) -> Bool {
+  if not door.room.is_inside() { return true }
+  back = door.room.exit(door.heading.opposite())
+  not back.room.is_inside() or way_out(board.at(back.room), back.heading) is none
+}
+
+// The door before this one in its run.
+pub spec fn door_before(board: Board, door: Door) -> Door? {
+  if starts_a_run(board, door) { return none }
   room = door.room.next(door.heading.opposite())
-  if not room.is_inside() or board.has_junction(room) { return none }
+  if board.has_junction(room) { return none }
   Door { room, heading: try way_out(board.at(room), door.heading) }
 }
 
@@ -23,12 +30,12 @@ spec fn depth_up_to(board: Board, door: Door, limit: Int) -> Int {
   require limit >= 0
   claim 0 <= result <= limit
 
-  if limit == 0 { return 0 }
-  earlier = door_before(board, door) else return 0
+  if limit == 0 or starts_a_run(board, door) { return 0 }
+  earlier = door_before(board, door) else return limit
   1 + depth_up_to(board, earlier, limit - 1)
 }
 
-spec fn depth(board: Board, door: Door) -> Int { depth_up_to(board, door, too_far) }
+pub spec fn depth(board: Board, door: Door) -> Int { depth_up_to(board, door, too_far) }
 
 proof fn a_limit_only_caps(board: Board, door: Door, limit: Int) {
   require limit >= 0
@@ -39,6 +46,17 @@ proof fn a_limit_only_caps(board: Board, door: Door, limit: Int) {
   }
 }
 
+pub proof fn each_door_is_one_deeper(board: Board, door: Door) {
+  require depth(board, door) < too_far
+  claim if door_before(board, door) is some(earlier) {
+    depth(board, door) == depth(board, earlier) + 1
+  } else {
+    starts_a_run(board, door)
+  }
+
+  if door_before(board, door) is some(earlier) { a_limit_only_caps(board, earlier, too_far - 1) }
+}
+
 // The doors of a run, as far as this one.
 spec fn run_to(board: Board, door: Door) -> [Door] {
   require door.room.is_inside(), depth(board, door) < too_far
@@ -47,7 +65,7 @@ spec fn run_to(board: Board, door: Door) -> [Door] {
   claim every index, it in result { it.room.is_inside() and depth(board, it) == index }
 
   earlier = door_before(board, door) else return [door]
-  a_limit_only_caps(board, earlier, too_far - 1)
+  each_door_is_one_deeper(board, door)
   run_to(board, earlier) + [door]
 }
 
