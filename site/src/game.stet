@@ -5,6 +5,7 @@ import ./rules/diary { Diary }
 import ./rules/lap { Lap }
 import ./rules/night { Night }
 import ./rules/position { Move }
+import ./scene/track { Point }
 import ./scene/trail { basement_desk, resting_place, trails, your_desk }
 
 // A move counts as soon as it's made, but the page shows the night as it was until the lap is over.
@@ -25,29 +26,40 @@ pub live board = @latest.round.position.board
 pub live verdict = @round.verdict()
 pub live is_your_turn = @flight is none and @verdict is none and @position.mover() == :you
 pub live is_basement_thinking = @flight is none and @verdict is none and not @is_your_turn
+pub live last_stop = last_stop_in(@latest)
 
 // A winning sandwich goes no further than its desk.
-pub live last_stop = match @latest.round.verdict() {
-  some(:served(:you)) => your_desk
-  some(:served(:basement)) => basement_desk
-  else => resting_place
+fn last_stop_in(tonight: Night) -> Point {
+  match tonight.round.verdict() {
+    some(:served(:you)) => your_desk
+    some(:served(:basement)) => basement_desk
+    else => resting_place
+  }
 }
 
 pub fn play(move: Move) {
-  // The move that's saved is this one, and the lap that flies is its preview.
-  spec start = old @latest.round.position
-  claim before save() {
-    start.after(move) == @latest.round.position
-      and @flight is some(flight)
-      and (flight.before, flight.move, flight.lap) == (old @latest, move, start.preview(move))
-  }
+  claim before launch(_, launched) { launched == move }
 
-  before = copy @latest
-  lap = @latest.round.play(move) else return
-  duration = trails(@board, before.round.position.sandwich, lap)[0].arrival_at(@last_stop)
-  @flight = Flight { before, move, lap, duration }
+  @flight = launch(edit @latest, move) else return
   @flight_time = 0.0
   save()
+}
+
+// Makes the move, and returns its flight. It's none if the move is refused.
+fn launch(edit tonight: Night, move: Move) -> Flight? {
+  // The lap that flies is the move's preview.
+  spec start = old tonight.round.position
+  claim if result is some(it) {
+    start.after(move) == tonight.round.position
+      and (it.before, it.move, it.lap) == (old tonight, move, start.preview(move))
+  } else {
+    identical(tonight, old tonight)
+  }
+
+  before = copy tonight
+  lap = try tonight.round.play(move)
+  trail = trails(tonight.round.position.board, before.round.position.sandwich, lap)[0]
+  Flight { before, move, lap, duration: trail.arrival_at(last_stop_in(tonight)) }
 }
 
 pub fn land() { @flight = none }

@@ -63,7 +63,8 @@ fn choose(position: Position, order: Stack, your_turns: [Turn], manner: Manner) 
   choices.truncate(manner.shortlist)
   hunch = deduce(your_turns)
 
-  // The first floor is lit to the last, and either of its end rooms can always take a junction.
+  // So the panic below can't happen while a round is on.
+  prove if position.laps < 12 { not choices.is_empty() }
   best = choices.max_by(choice => {
     F64(crumbs_for(choice.made, order, position.seen)) - spite * risk(position, choice, hunch)
   }) else panic("there's always a legal move")
@@ -75,6 +76,7 @@ fn shuffled_choices(position: Position, order: Stack) -> List<Choice> {
   claim every choice in result { position.after(choice.move)?.sandwich == choice.made }
   claim if position.can_make(order) { result.any(choice => choice.made == order) }
   claim position.must_make(order) or result.any(choice => choice.made != order)
+  claim if position.laps < 12 { not result.is_empty() }
 
   var choices = position.choices()
 

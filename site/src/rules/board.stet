@@ -1,5 +1,7 @@
 // Which tile is in which room.
-import ./grid { Door, Heading, Room, column_count, door_count, row_count, there_are_few_doors }
+import ./grid {
+  Door, Heading, Room, column_count, door_count, offices, row_count, there_are_few_doors,
+}
 import ./tiles { Tile, way_out }
 
 part proofs/reach
@@ -9,9 +11,20 @@ pub type Board { tiles: List<Tile?> }
 
 // Reads a plan of the offices, with a line for each floor, and puts the return pipe round them.
 pub fn Board.new(plan: Str) -> Board {
-  marks = plan.lines().map(floor => "v{floor}v").join("") + ">>>v<<<"
-  if marks.size != column_count * row_count { panic("a plan has four floors of five offices") }
-  Board { tiles: marks.bytes.map(tile_marked) }
+  claim result.has_return_pipe()
+
+  marks = plan.lines().join("")
+  if marks.size != offices.size { panic("a plan has four floors of five offices") }
+  Board {
+    tiles: List.filled_by(column_count * row_count, index => {
+      room = Room { column: index % column_count, row: index / column_count }
+      if room.is_office() {
+        tile_marked(marks[room.row * 5 + room.column - 1])
+      } else {
+        some(:junction(pipe_outlet(room)))
+      }
+    }),
+  }
 }
 
 // Where a tile has an axis, its capital letter is the upright one.
@@ -56,12 +69,15 @@ fn index_of(room: Room) -> Int { room.row * column_count + room.column }
 
 // The return pipe runs down both sides, and along the bottom to the middle.
 pub spec fn Board.has_return_pipe(self) -> Bool {
-  every room: Room {
-    if room.is_inside() and not room.is_office() { @at(room) == some(:junction(pipe_outlet(room))) }
+  every row in 0..row_count {
+    every column in 0..column_count {
+      room = Room { column, row }
+      room.is_office() or @at(room) == some(:junction(pipe_outlet(room)))
+    }
   }
 }
 
-spec fn pipe_outlet(room: Room) -> Heading {
+fn pipe_outlet(room: Room) -> Heading {
   if room.row < 4 or room.column == 3 { :down } else if room.column < 3 { :right } else { :left }
 }
 
@@ -92,6 +108,7 @@ pub spec fn Board.reaches(self, from: Door, goal: Room) -> Bool {
 
 pub fn Board.leads_to(self, from: Door, goal: Room) -> Bool {
   claim terminates
+  claim never panics
   claim result == @reaches(from, goal)
 
   var open: List<Door> = [from], seen = List<Door>()

@@ -1,7 +1,7 @@
 // One lap of the sandwich, from the roof to the desks.
 import ./board { Board }
 import ./grid { Room, home, inlet }
-import ./pieces { Leg, Piece, pile, tally }
+import ./pieces { Leg, Piece, pile, tally, thickness_of }
 import ./proofs/ending { a_step_nears_the_end, are_on_runs, rooms_left, steps_left }
 import ./proofs/following { any_order_will_do }
 import ./proofs/steps {
@@ -21,7 +21,9 @@ pub type Ending = home(Stack) | astray(Mishap)
 pub data Lap { legs: List<Leg>, ending: Ending }
 
 pub fn blow(board: Board, sandwich: Stack) -> Lap {
+  proved require sandwich.size <= 4
   claim terminates
+  claim never panics
 
   // No layer is ever lost or duplicated.
   claim if result.ending is :home(stack) { is_permutation(stack, sandwich) }
@@ -60,8 +62,9 @@ pub fn Lap.delivery(self) -> Stack? {
 pub fn Lap.visits(self, room: Room) -> Bool { @legs.any(leg => leg.entering.room == room) }
 
 fn fly_home(board: Board, sandwich: Stack, edit legs: List<Leg>) -> Piece fails Mishap {
-  proved require legs.is_empty()
+  proved require legs.is_empty(), sandwich.size <= 4
   claim terminates
+  claim never panics
   claim if succeeds {
     result.room == home and is_permutation(result.layers, sandwich)
   }
@@ -82,7 +85,7 @@ fn fly_home(board: Board, sandwich: Stack, edit legs: List<Leg>) -> Piece fails 
     invariant (flying.size == 1 and flying[0].room == inlet) or is_up_to_date(legs, flying)
 
     invariant history.is_lawful(board, sandwich.size) and history.end == Stage { flying, legs }
-    invariant are_on_runs(board, flying)
+    invariant are_on_runs(board, flying) and history.end.is_in_bounds()
     decreases (rooms_left(Stage { flying, legs }), steps_left(board, flying))
 
     proof a_history_is_a_witness(board, sandwich.size, history)
@@ -119,7 +122,10 @@ fn can_move(board: Board, piece: Piece, flying: [Piece]) -> Bool {
 fn advance(board: Board, edit flying: List<Piece>, index: Int, edit legs: List<Leg>) fails Mishap {
   require 0 <= index < flying.size
   proved require not is_held_up(flying[index], flying, board)
+  proved require Stage { flying, legs }.is_in_bounds()
   claim terminates
+  claim never panics
+  claim if succeeds { Stage { flying, legs }.is_in_bounds() }
   claim if succeeds {
     every filling: Filling { tally(flying, filling) == tally(old flying, filling) }
   }
@@ -135,6 +141,7 @@ fn advance(board: Board, edit flying: List<Piece>, index: Int, edit legs: List<L
     any piece in before.flying { before.loses(piece, board) }
   }
 
+  prove every piece in flying { piece.layers.size <= 4 }
   room = flying[index].room
   tile = board.at(room)
   if not room.is_inside() {
@@ -145,6 +152,7 @@ fn advance(board: Board, edit flying: List<Piece>, index: Int, edit legs: List<L
     arrivals = take_from(edit flying, room)
     check_junction(board, arrivals, legs)
     prove arrivals.has(old flying[index]) and not before.has_worked(room)
+    prove thickness_of(arrivals + flying) <= 4 and thickness_of(arrivals) <= 4
     piled = pile(arrivals, outlet)
     for entering in arrivals { legs.push(Leg { entering, leaving: piled }) }
     flying.push(piled)
@@ -159,6 +167,8 @@ fn advance(board: Board, edit flying: List<Piece>, index: Int, edit legs: List<L
   spec step = before.step_to(Stage { flying, legs }, board, index)
   prove step.is_recorded()
   prove step.suits_its_tile(board)
+  prove thickness_of(step.made) == thickness_of(step.taken)
+  prove thickness_of(step.taken + step.rest) == thickness_of(old flying)
   prove is_permutation(step.taken + step.rest, old flying) and flying == step.rest + step.made
   prove every filling: Filling { tally(step.made, filling) == tally(step.taken, filling) }
   prove every filling: Filling {

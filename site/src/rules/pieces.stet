@@ -23,6 +23,8 @@ pub spec fn tally(pieces: [Piece], filling: Filling) -> Int {
   pieces.sum(piece => piece.layers.count_of(filling))
 }
 
+pub spec fn thickness_of(pieces: [Piece]) -> Int { pieces.sum(piece => piece.layers.size) }
+
 // Thin pieces fly faster.
 pub fn ticks_for_half_a_room(layers: [Filling]) -> Int { 2 + layers.size }
 
@@ -72,9 +74,9 @@ pub fn Piece.through(self, tile: Tile?, onward: Heading) -> List<Piece> {
 pub fn pile(arrivals: [Piece], outlet: Heading) -> Piece {
   require not arrivals.is_empty()
   claim every filling: Filling { result.layers.count_of(filling) == tally(arrivals, filling) }
-  claim result.layers.size == arrivals.sum(piece => piece.layers.size)
-  claim any piece in arrivals {
-    not piece.room.is_inside() or result.door() == piece.room.exit(outlet)
+  claim result.layers.size == thickness_of(arrivals)
+  claim any last in arrivals {
+    not last.room.is_inside() or result == last.sends(result.layers, outlet)
   }
 
   queue = arrivals.sorted_by(piece => (piece.time_at_middle(), place_in_a_tie(piece.heading)))

@@ -1,7 +1,10 @@
 // Everything that both players can see, and which moves are legal there. No order is kept here.
 import ./board { Board }
-import ./grid { Room, floor_count, offices }
+import ./grid { Heading, Room, floor_count, offices }
 import ./lap { Lap, blow }
+import ./proofs/drain { Drain }
+import ./proofs/following { draining_is_safe }
+import ./proofs/steps { can_get_home }
 import ./sandwich { Stack, is_on_the_menu, is_whole, menu }
 import ./tiles { Kind, Tile }
 
@@ -35,9 +38,14 @@ pub type Position {
   claim is_whole(@sandwich)
   claim @seen.size == @laps + 1 and @seen.last() == @sandwich
 
+  // The tubes always work.
+  claim @board.has_return_pipe() and can_get_home(@board, 4)
+
 pub fn Position.new(board: Board, sandwich: Stack) -> Position {
   require is_whole(sandwich)
+  proved require board.has_return_pipe()
 
+  if blow(board, sandwich).delivery() is none { panic("a round starts with tubes that work") }
   Position { board, sandwich, seen: [sandwich] }
 }
 
@@ -77,6 +85,9 @@ pub fn Position.preview(self, move: Move) -> Lap {
 
 // The position after a move and its lap, or none if the move is illegal.
 pub fn Position.after(self, move: Move) -> Position? {
+  claim terminates
+  claim never panics
+
   // A move is legal only if every piece gets home.
   claim (result is not none) == (@objection(move) is none and @preview(move).ending is :home(_))
   claim if result is some(next) { @preview(move).ending == :home(next.sandwich) }
@@ -111,6 +122,28 @@ pub spec fn Position.must_make(self, stack: Stack) -> Bool {
   }
 }
 
+// The first floor is lit to the last, only one of its end rooms can be warm, and either can always
+// take a junction that empties into the return pipe.
+spec fn Position.spare_move(self) -> Move {
+  (left, right) = (Room { column: 1, row: 3 }, Room { column: 5, row: 3 })
+  (room, outward) = if @warm_room == left { (right, Heading.right) } else { (left, Heading.left) }
+  Move {
+    room,
+    tile: :junction(if @board.at(room) == some(:junction(:down)) { outward } else { :down }),
+  }
+}
+
+pub proof fn there_is_always_a_legal_move(position: Position) {
+  require position.laps < 12
+  claim position.after(position.spare_move()) is not none
+
+  Move { room, tile } = position.spare_move()
+  draining_is_safe(
+    Drain { original: position.board, board: position.board.with_tile(room, tile), corner: room },
+    4,
+  )
+}
+
 // Even the moves that are off the route have to be tried, since a tile there can leave two
 // junctions waiting for each other.
 pub fn Position.choices(self) -> List<Choice> {
@@ -120,8 +153,13 @@ pub fn Position.choices(self) -> List<Choice> {
     if @after(move) is some(next) { result.has(Choice { move, made: next.sandwich }) }
   }
 
+  claim if @laps < 12 { not result.is_empty() }
+
+  found = every_move.filter_map(move => Choice { move, made: try @after(move)?.sandwich })
   proof every_move_is_listed()
-  every_move.filter_map(move => Choice { move, made: try @after(move)?.sandwich })
+  prove every move in every_move { @after(move) returns _ }
+  proof if @laps < 12 { there_is_always_a_legal_move(self) }
+  found
 }
 
 proof fn every_move_is_listed() {

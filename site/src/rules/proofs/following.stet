@@ -3,7 +3,7 @@
 // history's, whatever order they move in.
 import ../board { Board, reach_carries_back }
 import ../grid { Door, Room, home }
-import ../pieces { Piece }
+import ../pieces { Piece, thickness_of }
 import ./drain { Drain, reach_only_falls, the_drain_runs_down }
 import ./good_lap { a_fork_is_one_way, is_good, its_turn_comes, turn_of, uses, work_is_remembered }
 import ./steps { History, Stage, Step, can_get_home, can_go_astray, first_door, is_held_up }
@@ -108,7 +108,7 @@ proof fn a_pile_is_no_thicker(pieces: [Piece], others: [Piece]) {
   require pieces.all_distinct(piece => piece.door()),
     every piece in pieces { is_covered(piece, others) }
   decreases pieces.size
-  claim pieces.sum(piece => piece.layers.size) <= others.sum(piece => piece.layers.size)
+  claim thickness_of(pieces) <= thickness_of(others)
 
   if pieces.first() is some(first)
       and others.find_where(it => it.door() == first.door() and it.layers.size >= first.layers.size)

@@ -2,7 +2,7 @@
 // where the pieces go and how thick they are, and not their fillings or their timing.
 import ../board { Board }
 import ../grid { Door, Room, home, inlet }
-import ../pieces { Leg, Piece }
+import ../pieces { Leg, Piece, thickness_of }
 import ../tiles { way_out }
 
 pub spec data Stage { flying: List<Piece>, legs: List<Leg> }
@@ -15,6 +15,13 @@ pub spec data Step {
   made: List<Piece>,
   rest: List<Piece>,
   after: Stage,
+}
+
+// No leg takes more than 62 ticks, so no time can overflow.
+pub spec fn Stage.is_in_bounds(self) -> Bool {
+  not @flying.is_empty()
+    and thickness_of(@flying) <= 4
+    and every piece in @flying { 0 <= piece.time <= 62 * @legs.size }
 }
 
 pub spec fn Stage.has_passed(self, door: Door) -> Bool {
@@ -67,7 +74,7 @@ pub spec fn Step.suits_its_tile(self, board: Board) -> Bool {
 
   @made is [piled]
     and piled.door() == @room.exit(outlet)
-    and piled.layers.size == @taken.sum(piece => piece.layers.size)
+    and piled.layers.size == thickness_of(@taken)
     and not @before.has_worked(@room)
     and every other in @rest {
       other.room != @room and not board.reaches(other.door(), @room)
