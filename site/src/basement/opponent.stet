@@ -18,6 +18,14 @@ pub table manner_in(round_number: Int) -> Manner {
   else => Manner { polite_turns: 1, shortlist: 5 }
 }
 
+// It doesn't go for the win on its first move, or on its second in rounds 1 and 2.
+claim every number in 1..=5 {
+  manner_in(number).polite_turns == if number <= 2 { 2 } else { 1 }
+}
+
+// From round 2, it has more than one move to weigh against your chances.
+claim every number in 1..=5 { (manner_in(number).shortlist > 1) == (number >= 2) }
+
 pub fn Manner.is_polite_at(self, position: Position) -> Bool { position.laps / 2 < @polite_turns }
 
 pub fn reply(round: Round, manner: Manner) -> Move {

@@ -9,6 +9,11 @@ test "every round starts with working tubes, and orders that take more than one 
     .all(it => it.made != round.your_order and it.made != round.basement_order)
 }
 
+test "whatever sandwich a round starts with, there are two fair orders to deal" {
+  board = Board(plans[each(0..2 * rounds_to_win - 1)])
+  for stack in menu { expect fair_orders(Position(board, stack)).size >= 2 }
+}
+
 fn hand_round_to(edit night: Night, player: Player) {
   if player == :you {
     night.round.your_order = night.round.position.sandwich

@@ -57,6 +57,11 @@ pub fn Round.verdict(self) -> Verdict? {
     @position.laps >= 12 and @position.sandwich != @basement_order
   }
 
+  // The most crumbs take the round, and a tie is yours.
+  claim if result is some(:on_crumbs(winner)) {
+    (winner == :basement) == (@crumbs(:basement) > @crumbs(:you))
+  }
+
   if @position.sandwich == @your_order { return :served(:you) }
   if @position.sandwich == @basement_order { return :served(:basement) }
   if @position.laps < last_lap { return none }

@@ -28,6 +28,8 @@ pub proof fn is_on_the_menu(stack: Stack) { claim menu.has(stack) == is_whole(st
 
 // How many layers are just where the order wants them.
 pub fn layers_in_place(stack: [Filling], order: [Filling]) -> Int {
+  claim result == range_list(0, stack.size).count(level => order.get(level) == stack.get(level))
+
   var count = 0
   for level, filling in stack {
     if order.get(level) == filling { count += 1 }
