@@ -33,21 +33,33 @@ spec fn was_passed_up(order: Stack, its_turns: [Turn], manner: Manner) -> Bool {
 fn impossible_orders(round: Round, manner: Manner) -> List<Stack> {
   claim every order: Stack { result.has(order) == is_ruled_out(order, round, manner) }
 
-  // Nobody is dealt an order that the first move could make.
-  never_dealt = round.turns.first()?.on_offer else round.position.within_reach()
+  round.position.seen
+    + [round.your_order]
+    + never_dealt(round)
+    + passed_up(round.turns_by(:basement), manner)
+}
 
-  // Once it has stopped being polite, it takes any win that's there.
-  var passed_up = List<Stack>()
-  its_turns = round.turns_by(:basement)
+// Nobody is dealt an order that the first move could make.
+fn never_dealt(round: Round) -> List<Stack> {
+  claim every order: Stack { result.has(order) == was_never_dealt(order, round) }
+
+  round.turns.first()?.on_offer else round.position.within_reach()
+}
+
+// Once it has stopped being polite, it takes any win that's there.
+fn passed_up(its_turns: [Turn], manner: Manner) -> List<Stack> {
+  claim every order: Stack { result.has(order) == was_passed_up(order, its_turns, manner) }
+
+  var found = List<Stack>()
   for index, turn in its_turns {
     invariant every order: Stack {
-      passed_up.has(order) == was_passed_up(order, its_turns[..index], manner)
+      found.has(order) == was_passed_up(order, its_turns[..index], manner)
     }
 
-    if index >= manner.polite_turns { passed_up += turn.on_offer }
+    if index >= manner.polite_turns { found += turn.on_offer }
   }
 
-  round.position.seen + [round.your_order] + never_dealt + passed_up
+  found
 }
 
 // The notes never rule out the basement's real order. The next two lemmas show that this is so at
