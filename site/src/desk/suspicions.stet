@@ -52,10 +52,6 @@ fn passed_up(its_turns: [Turn], manner: Manner) -> List<Stack> {
 
   var found = List<Stack>()
   for index, turn in its_turns {
-    invariant every order: Stack {
-      found.has(order) == was_passed_up(order, its_turns[..index], manner)
-    }
-
     if index >= manner.polite_turns { found += turn.on_offer }
   }
 

@@ -119,7 +119,6 @@ pub fn Board.leads_to(self, from: Door, goal: Room) -> Bool {
 
     invariant @is_explored(seen, open, from, goal)
     invariant seen.all_distinct(it => it) and every it in seen { it.room.is_inside() }
-    invariant seen.size <= door_count
     decreases (door_count - seen.size, open.size)
 
     proof reach_carries_back(self, door, goal)

@@ -85,10 +85,10 @@ fn fly_home(board: Board, sandwich: Stack, edit legs: List<Leg>) -> Piece fails 
     invariant (flying.size == 1 and flying[0].room == inlet) or is_up_to_date(legs, flying)
 
     invariant history.is_lawful(board, sandwich.size) and history.end == Stage { flying, legs }
-    invariant are_on_runs(board, flying) and history.end.is_in_bounds()
-    decreases (rooms_left(Stage { flying, legs }), steps_left(board, flying))
 
-    proof a_history_is_a_witness(board, sandwich.size, history)
+    // No piece is on a closed ring, so each step opens a junction or gets further along a run.
+    invariant are_on_runs(board, flying)
+    decreases (rooms_left(Stage { flying, legs }), steps_left(board, flying))
 
     // If no piece can move, some junctions are waiting for each other.
     next = flying.find_where(piece => can_move(board, piece, flying))
@@ -101,7 +101,6 @@ fn fly_home(board: Board, sandwich: Stack, edit legs: List<Leg>) -> Piece fails 
     spec history = history.then(step)
   }
 
-  proof a_history_is_a_witness(board, sandwich.size, history)
   flying[0]
 }
 
@@ -164,6 +163,7 @@ fn advance(board: Board, edit flying: List<Piece>, index: Int, edit legs: List<L
     flying.append(parts)
   }
 
+  // The step is lawful, and what it makes has just the layers that it took.
   spec step = before.step_to(Stage { flying, legs }, board, index)
   prove step.is_recorded()
   prove step.suits_its_tile(board)

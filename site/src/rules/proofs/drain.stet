@@ -1,6 +1,6 @@
 // The drain is the return pipe, along with a bottom corner that has been made to empty into it.
 // Whatever gets into it only goes further down.
-import ../board { Board, Distance, any_distance_will_do }
+import ../board { Board, Distance }
 import ../grid { Door, Room, home }
 
 // `board` is `original` with the drain's corner, if it has one.
@@ -51,7 +51,6 @@ pub proof fn reach_only_falls(drain: Drain, from: Door, goal: Room) {
     }
   } by {
     each_room_falls(drain, from, goal, distance.rooms)
-    if drain.fall(goal) == 0 { any_distance_will_do(drain.original, from, goal, distance) }
   }
 }
 

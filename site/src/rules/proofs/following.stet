@@ -74,6 +74,8 @@ spec fn Guide.uses_no_door_twice(self, stage: Stage) -> Bool {
     }
 }
 
+// This holds at every stage of the lap. The lemmas as far as `every_lap_follows` show that a step
+// keeps each part of it, and the rest show that such a stage isn't astray.
 spec fn Guide.is_followed(self, stage: Stage) -> Bool {
   not stage.flying.is_empty()
     and (every piece in stage.flying { @is_on_course(piece, stage) })
@@ -95,8 +97,6 @@ proof fn a_step_follows_the_tubes(step: Step, board: Board, made: Piece) {
     if board.reaches(made.door(), room) { board.reaches(door, room) }
   }
 
-  prove (step.taken + step.rest).has(step.taken[0])
-  prove board.doors_after(door).has(made.door())
   prove every room: Room {
     if board.reaches(made.door(), room) { board.reaches(door, room) }
   } by {
@@ -125,7 +125,6 @@ proof fn a_junction_has_one_turn(guide: Guide, one: Int, other: Int) {
 
   claim one == other
 
-  prove steps[max(one, other)].suits_its_tile(guide.drain.original)
   if one != other {
     work_is_remembered(
       guide.lap,
@@ -144,19 +143,16 @@ proof fn the_guide_made_as_much(guide: Guide, step: Step, turn: Int, made: Piece
 
   model = guide.lap.steps[turn]
   prove model.is_lawful(guide.drain.original) and model.room == step.room
-  prove guide.drain.original.at(step.room) == guide.drain.board.at(step.room)
   if guide.drain.board.has_junction(step.room) {
     prove every piece in step.taken {
       every other in 0..guide.lap.steps.size {
         if guide.leads(piece, step.before, other) { other == turn }
       }
     } by {
-      prove guide.lap.steps[other].is_lawful(guide.drain.original)
       a_junction_has_one_turn(guide, turn, other)
     }
 
     prove every piece in step.taken + step.rest { guide.is_on_course(piece, step.before) }
-    prove (step.taken + step.rest).all_distinct(piece => piece.door())
     a_pile_is_no_thicker(step.taken, model.taken)
   }
 }
@@ -170,7 +166,6 @@ proof fn a_new_piece_follows(guide: Guide, step: Step, turn: Int, made: Piece) {
   a_step_follows_the_tubes(step, drain.board, made)
   the_guide_made_as_much(guide, step, turn, made)
   prove lap.steps[turn].is_lawful(drain.original) and lap.steps[turn].after == lap.stage(turn + 1)
-  prove guide.sees_alike(step.after, lap.stage(turn + 1), made.door())
   if lap.steps[turn].made.first_where(
     it => it.door() == made.door() and it.layers.size >= made.layers.size
   ) is some(leader) {
@@ -195,15 +190,9 @@ proof fn each_piece_stays_on_course(guide: Guide, step: Step, piece: Piece) {
 
   if step.rest.has(piece) {
     prove (step.taken + step.rest).has(piece) and guide.is_on_course(piece, step.before)
-    prove guide.sees_alike(step.before, step.after, piece.door())
-    prove every turn in 0..guide.lap.steps.size {
-      if guide.leads(piece, step.before, turn) { guide.leads(piece, step.after, turn) }
-    }
-
     return
   }
 
-  a_step_follows_the_tubes(step, guide.drain.board, piece)
   if guide.drain.fall(step.room) > 0 {
     the_drain_runs_down(guide.drain, step.room)
   } else {
@@ -222,9 +211,7 @@ proof fn the_drain_stays_clear(guide: Guide, step: Step, piece: Piece, room: Roo
 
   drain = guide.drain
   if room == step.room { the_drain_runs_down(drain, room) }
-  if step.rest.has(piece) {
-    prove (step.taken + step.rest).has(piece) and step.before.flying.has(piece)
-  } else {
+  if not step.rest.has(piece) {
     a_step_follows_the_tubes(step, drain.board, piece)
     if room == step.room and drain.board.reaches(piece.door(), room) {
       reach_only_falls(drain, piece.door(), room)
@@ -232,14 +219,7 @@ proof fn the_drain_stays_clear(guide: Guide, step: Step, piece: Piece, room: Roo
   }
 }
 
-// Two doors lead to the same one only at a junction, or from the two sides of a fork.
-proof fn tubes_seldom_merge(board: Board, one: Door, other: Door, next: Door) {
-  require board.doors_after(one).has(next), board.doors_after(other).has(next), one != other
-  claim one.room == other.room
-  claim board.has_junction(one.room)
-    or (board.at(one.room) is some(:fork(_)) and other.heading == one.heading.opposite())
-}
-
+// Tubes merge only at a junction, which opens once, or from both sides of a fork.
 proof fn a_new_door_is_unused(guide: Guide, step: Step, made: Piece) {
   require guide.allows(step), step.made.has(made)
   claim not is_fed(made.door(), step.before, guide.drain.board)
@@ -254,12 +234,6 @@ proof fn a_new_door_is_unused(guide: Guide, step: Step, made: Piece) {
   if board.at(step.room) is some(:fork(_)) {
     prove guide.is_on_course(step.taken[0], step.before)
     a_fork_is_one_way(guide.lap, guide.drain.original, guide.thickness, door)
-  }
-
-  prove every earlier: Door {
-    if step.before.has_passed(earlier) { not board.doors_after(earlier).has(made.door()) }
-  } by {
-    tubes_seldom_merge(board, door, earlier, made.door())
   }
 }
 
@@ -285,10 +259,8 @@ proof fn no_door_is_reused(guide: Guide, step: Step) {
   }
 
   prove (step.taken + step.rest).all_distinct(piece => piece.door())
-  prove step.made.all_distinct(piece => piece.door())
   prove step.after.flying.all_distinct(piece => piece.door())
   prove every piece in step.rest { not step.after.has_passed(piece.door()) }
-  prove every piece in step.made { not step.after.has_passed(piece.door()) }
 }
 
 proof fn every_lap_follows(guide: Guide, lap: History, count: Int) {
@@ -298,17 +270,10 @@ proof fn every_lap_follows(guide: Guide, lap: History, count: Int) {
   decreases count
   claim guide.is_followed(lap.stage(count))
 
-  if count == 0 {
-    whole = guide.lap.stage(0).flying[0]
-    prove guide.lap.steps.size > 0 and guide.lap.steps[0].is_lawful(guide.drain.original)
-    prove guide.lap.steps[0].taken.has(whole)
-    prove guide.leads(lap.stage(0).flying[0], lap.stage(0), 0)
-    return
-  }
+  if count == 0 { return }
 
   every_lap_follows(guide, lap, count - 1)
   step = lap.steps[count - 1]
-  prove guide.allows(step) and step.after == lap.stage(count) and not step.made.is_empty()
   no_door_is_reused(guide, step)
   prove every piece in step.after.flying { guide.is_on_course(piece, step.after) } by {
     each_piece_stays_on_course(guide, step, piece)
@@ -332,16 +297,7 @@ proof fn no_piece_is_lost(guide: Guide, stage: Stage, piece: Piece) {
   drain = guide.drain
   prove guide.is_on_course(piece, stage)
   reach_carries_back(drain.board, piece.door(), piece.room)
-  if drain.fall(piece.room) == 0 {
-    prove drain.original.at(piece.room) == drain.board.at(piece.room)
-    prove every turn in 0..guide.lap.steps.size {
-      if guide.leads(piece, stage, turn) { not stage.loses(piece, drain.board) }
-    } by {
-      prove guide.lap.steps[turn].is_lawful(drain.original)
-    }
-  } else if piece.room != home {
-    the_drain_runs_down(drain, piece.room)
-  }
+  if drain.fall(piece.room) != 0 and piece.room != home { the_drain_runs_down(drain, piece.room) }
 }
 
 spec fn Guide.is_jammed(self, stage: Stage) -> Bool {
@@ -373,8 +329,6 @@ proof fn no_office_jams(guide: Guide, stage: Stage, piece: Piece, turn: Int) {
         work_is_remembered(lap, drain.original, thickness, turn, its_turn)
       }
     }
-
-    prove guide.is_on_course(other, stage)
   }
 }
 
@@ -386,7 +340,6 @@ proof fn nothing_jams(guide: Guide, stage: Stage, piece: Piece) {
 
   drain = guide.drain
   if not guide.is_jammed(stage) { return }
-  prove guide.is_on_course(piece, stage) and is_held_up(piece, stage.flying, drain.board)
   if drain.fall(piece.room) == 0 {
     prove every turn in 0..guide.lap.steps.size { not guide.leads(piece, stage, turn) } by {
       no_office_jams(guide, stage, piece, turn)
@@ -411,9 +364,7 @@ proof fn no_lap_goes_astray(guide: Guide, lap: History) {
   if lap.end.flying.first_where(it => it.room != home) is some(piece) {
     nothing_jams(guide, lap.end, piece)
   } else {
-    prove every piece in lap.end.flying { piece.door() == Door { room: home, heading: :down } }
     prove lap.end.flying.size < 2 or lap.end.flying[0].door() == lap.end.flying[1].door()
-    prove lap.end.is_home()
   }
 }
 

@@ -43,7 +43,6 @@ pub proof fn its_turn_comes(lap: History, board: Board, thickness: Int, piece: P
   claim from <= turn < lap.steps.size and lap.steps[turn].taken.has(piece)
   claim are_alike_ahead(lap.stage(from), lap.stage(turn), board, piece.door())
 
-  prove from < lap.steps.size
   prove (lap.steps[from].taken + lap.steps[from].rest).has(piece)
   if not lap.steps[from].taken.has(piece) { its_turn_comes(lap, board, thickness, piece, from + 1) }
 }
@@ -52,8 +51,6 @@ pub proof fn work_is_remembered(lap: History, board: Board, thickness: Int, earl
   require lap.is_lawful(board, thickness), 0 <= early < late <= lap.steps.size
   decreases late
   claim lap.stage(late).has_worked(lap.steps[early].room)
-
-  prove lap.steps[late - 1].is_recorded()
 
   if early < late - 1 { work_is_remembered(lap, board, thickness, early, late - 1) }
 }

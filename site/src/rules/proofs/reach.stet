@@ -1,7 +1,7 @@
 // Why the search in `leads_to` finds just the rooms that the tubes reach.
 part of board
 
-pub proof fn any_distance_will_do(board: Board, from: Door, goal: Room, distance: Distance) {
+proof fn any_distance_will_do(board: Board, from: Door, goal: Room, distance: Distance) {
   require board.reaches_within(from, goal, distance.rooms)
   claim board.reaches(from, goal)
 }

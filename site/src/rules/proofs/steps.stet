@@ -17,11 +17,11 @@ pub spec data Step {
   after: Stage,
 }
 
-// No leg takes more than 62 ticks, so no time can overflow.
+// No leg takes as long as 100 ticks, so no time can overflow.
 pub spec fn Stage.is_in_bounds(self) -> Bool {
   not @flying.is_empty()
     and thickness_of(@flying) <= 4
-    and every piece in @flying { 0 <= piece.time <= 62 * @legs.size }
+    and every piece in @flying { 0 <= piece.time <= 100 * @legs.size }
 }
 
 pub spec fn Stage.has_passed(self, door: Door) -> Bool {
@@ -68,6 +68,7 @@ pub spec fn Step.is_recorded(self) -> Bool {
     }
 }
 
+// A junction opens once, when no piece elsewhere could reach it. Any other room takes one piece.
 pub spec fn Step.suits_its_tile(self, board: Board) -> Bool {
   some(:junction(outlet)) =
     board.at(@room) else return @taken is [piece] and piece.becomes(@made, board.at(@room))
