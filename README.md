@@ -45,27 +45,39 @@ The other orders share all the odds, by how well they explain its moves. When yo
 
 ## What's proved
 
-These hold for every call that returns.
+These hold for every call that returns. Working out a lap, and whether a move is legal, is also proved to end and never to panic.
 
 - **No layer is lost or duplicated.** On any board, a lap that gets home delivers exactly the layers that set out, and between laps the sandwich has each filling once (`lap.stet`, `position.stet`).
-- **A move is legal only if every piece gets home.** A lap counts as home only when all its layers are at the outlet to the desks. Both players' moves go through one function, and a refused move changes nothing (`position.stet`, `round.stet`). The move that the basement picks is legal (`opponent.stet`).
-- **A preview comes true.** The lap that follows a move equals that move's preview, in its route, its timing and the sandwich that it leaves (`round.stet`).
-- **The basement can't peek.** Swap your order for any other, and its next move and its deductions stay the same (`opponent.stet`, `slips.stet`). While a round is on, the odds and rings in your notes are as blind to its order (`suspicions.stet`).
-- **An order that the notes have ruled out gets no odds** (`suspicions.stet`). Finding those orders is only tested.
-- **You're served exactly when the sandwich is your order,** and no move changes either order (`round.stet`).
+- **A move is legal only if every piece gets home.** A lap counts as home only when all its layers are at the outlet to the desks. Both players' moves go through one function, and a refused move changes nothing (`position.stet`, `round.stet`).
+- **No move is wrongly refused.** If it changes an office, keeps to the rules on warm and dark rooms, and its pieces could get home by moving in some order, it's legal (`position.stet`, `lap.stet`). Which way each tile sends a piece is only tested.
+- **A move changes its own room and no other.** It leaves that room warm, counts as one lap, adds its sandwich to those that have been round, and is recorded as it happened (`position.stet`, `round.stet`).
+- **There's always a legal move** until the twelfth lap is over, and the move that the basement picks is legal (`position.stet`, `opponent.stet`). That a round's first tubes work is checked as it's dealt.
+- **What's within reach is exactly what legal moves can make** (`position.stet`). The deal, the basement and your notes all go by that.
+- **Each deal is fair.** The two orders differ, and neither is the first sandwich or one that the first move could make (`night.stet`).
+- **The basement takes any win that's there,** once it has had its polite moves. Before that it only wins if every legal move would (`opponent.stet`).
+- **A preview comes true.** The lap that follows a move equals that move's preview, in its route, its timing and the sandwich that it leaves (`round.stet`). The page sends only the move that's drafted, only on your turn, and the lap that it launches is that draft's preview (`workbench.stet`, `game.stet`). Drawing it is only tested.
+- **The basement can't peek.** Swap your order for any other, and until somebody is served, each move is recorded the same, and the basement's next move and its slips stay the same (`round.stet`, `opponent.stet`, `spike.stet`). The page plays just that move for it, and nothing else on the page makes a move, apart from loading a save (`game.stet`, `app.stet`). The odds and rings that are worked out for your notes are as blind to its order (`suspicions.stet`).
+- **The notes rule out just the orders listed above, and never the basement's real one,** in a round where it has chosen its own moves. An order that's ruled out gets no odds (`suspicions.stet`). That every other order does get some is only tested.
+- **Its reply never serves an order that the notes didn't count as a danger,** unless it was being polite and had no other move (`suspicions.stet`). Drawing the rings and adding up the risk are only tested.
+- **You're served exactly when the sandwich is your order,** and no move changes either order. If nobody is served in twelve laps, the most crumbs take the round, and a tie is yours (`round.stet`).
+
+The claims about what the page sends rest on Stet's model of a page's vars, which is experimental.
 
 ## What's only tested
 
-- That each tile does what the table says, and each layer's route is unbroken. Laps are compared with examples worked by hand, and with a model that works backward from the desk.
-- That every lap ends, that there's always a legal move, and that the basement finds one.
-- The deal, the crumbs, the score, the dark and warm rooms, saving, and how good the deductions are.
-- That the notes say "no" to just the orders listed above, and never to the basement's real one, and that they ring just the orders that would be served. Random rounds are played against a basement for each order that it could hold.
-- Everything that's drawn, including that the page sends the move that it previews. Page tests read back the ticket, the strands, the flying sandwich, the slips and the notes.
+- That each tile does what the table says, including the order of the layers and the timing, and that each layer's route is unbroken. Laps are compared with examples worked by hand, with a model that works backward from the desk, and on 200,000 drawn boards with a model that works forward and knows which laps to refuse.
+- That each round's first tubes work, that there are always two orders to deal, and that nothing else makes the deal or the basement panic.
+- Adding up the crumbs, the score, and how good the deductions and the blocking are.
+- That a save brings back the same night. Loading checks that its moves are legal, and not that the basement would have chosen them.
+- The notes' odds. Random rounds are played against a basement for each order that it could hold.
+- Everything that's drawn, and that the page does send your move and the basement does answer. Page tests read back the ticket, the strands, the flying sandwich, the slips and the notes. One drafts whole rounds by random clicks, hovers and keys, and compares what was on show with what was sent. Another makes the same clicks in nights that deal you different orders, and compares the replies and slips.
 
 The sounds are run by a test, but nobody has listened to them.
 
 ## The code
 
 In site/src, `rules/` and `basement/` have no vars or views. `game.stet` holds the night and `workbench.stet` the move that you're drafting. `scene/` draws the building, and `desk/` the panels beside it.
+
+`rules/proofs/` has the longer proofs about laps, and none of it is built. Start with `steps.stet`, which says what a lawful lap is. `ending.stet` shows that one ends, and `following.stet` that neither the order of its steps nor a junction that empties a bottom corner can send it astray.
 
 The page uses Stet's look, icons, dialogs, tooltips and shortcuts. It leaves out toasts, because a slip has to stay where it can be reread, and list_keys, because that moves along one axis and the rooms have two.
