@@ -65,7 +65,7 @@ The claims about what the page sends rest on Stet's model of a page's vars, whic
 
 ## What's only tested
 
-- That each tile does what the table says, including the order of the layers and the timing, and that each layer's route is unbroken. Laps are compared with examples worked by hand, with a model that works backward from the desk, and on 200,000 drawn boards with a model that works forward and knows which laps to refuse.
+- That each tile does what the table says, including the order of the layers and the timing, and that each layer's route is unbroken. Laps are compared with examples worked by hand, with a model that works backward from the desk, and on random tangles with a model that works forward and knows which laps to refuse.
 - That each round's first tubes work, that there are always two orders to deal, and that nothing else makes the deal or the basement panic.
 - Adding up the crumbs, the score, and how good the deductions and the blocking are.
 - That a save brings back the same night. Loading checks that its moves are legal, and not that the basement would have chosen them.
