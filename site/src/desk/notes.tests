@@ -66,6 +66,18 @@ test "a move that lets the basement win has its order ringed beforehand" {
   expect tab.count(css(".score-place .basement .won")) == 1
 }
 
+test "a move that leaves a polite basement nothing but a win has its order ringed too" {
+  tab = open_game(save: `{"seed": 61, "earlier_winners": ["you"]}`)
+  order = sandwich.describe(helpers.saved_round(tab).basement_order)
+  play_moves(tab, [("Wrench", 403)])
+  draft(tab, "Fork", 401)
+  was_ringed = tab.count(css(".exposed [aria-label='{order}']")) == 1
+
+  helpers.send_and_skip(tab)
+  expect tab.count(css(".score-place .basement .won")) == 1
+  expect was_ringed
+}
+
 test "a winning move runs no risk" {
   tab = open_game()
   play_moves(tab, [("Hairpin", 103)])
