@@ -105,13 +105,12 @@ pub fn dangers(round: Round, move: Move, manner: Manner) -> List<Stack> {
   next.within_reach() + [next.sandwich]
 }
 
-// Its reply never serves an order that wasn't ringed, unless it was polite and had no other move.
+// Its reply never serves an order that wasn't ringed.
 pub proof fn no_reply_is_a_surprise(round: Round, move: Move, next: Round, manner: Manner) {
   require round.after(move) == next, next.verdict() is none
 
   spec order = round.basement_order
   claim if reply(next, manner) returns answer and next.position.after(answer)?.sandwich == order {
     dangers(round, move, manner).has(order)
-      or (manner.is_polite_at(next.position) and next.position.must_make(order))
   }
 }
