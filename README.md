@@ -30,7 +30,7 @@ It's written in Stet, whose pages are experimental. It has only been tried in Ch
 - A lap can serve either order, whoever moved. The two orders differ, and the first move can't make either.
 - A floor goes dark every three laps. There a tile can be rotated, but not laid.
 - Each of your laps earns a crumb for each layer that's in place, unless that sandwich has been round before. After twelve laps the most crumbs take the round, and a tie is yours.
-- The basement supposes that you like crumbs, and updates its odds on all 24 orders after each of your moves, so it can be bluffed. From round 2 it uses those odds to block you. It doesn't go for the win on its first move, or on its second in rounds 1 and 2. After those polite moves, it always takes a win that's there.
+- The basement supposes that you like crumbs, and updates its odds on all 24 orders after each of your moves, so it can be bluffed. From round 2 it uses those odds to block you. It doesn't go for the win on its first move, or on its second in rounds 1 and 2, unless every legal move would win. After those polite moves, it always takes a win that's there.
 - The night is saved in the browser after each move. Two tabs play separately, and the last to move is the one that's saved.
 
 ## Your notes
@@ -58,7 +58,7 @@ These hold for every call that returns. Working out a lap, and whether a move is
 - **A preview comes true.** The lap that follows a move equals that move's preview, in its route, its timing and the sandwich that it leaves (`round.stet`). The page sends only the move that's drafted, only on your turn, and the lap that it launches is that draft's preview (`workbench.stet`, `game.stet`). Drawing it is only tested.
 - **The basement can't peek.** Swap your order for any other, and until somebody is served, each move is recorded the same, and the basement's next move and its slips stay the same (`round.stet`, `opponent.stet`, `spike.stet`). The page plays just that move for it, and nothing else on the page makes a move, apart from loading a save (`game.stet`, `app.stet`). The odds and rings that are worked out for your notes are as blind to its order (`suspicions.stet`).
 - **The notes rule out just the orders listed above, and never the basement's real one,** in a round where it has chosen its own moves. An order that's ruled out gets no odds (`suspicions.stet`). That every other order does get some is only tested.
-- **Its reply never serves an order that the notes didn't count as a danger,** unless it was being polite and had no other move (`suspicions.stet`). Drawing the rings and adding up the risk are only tested.
+- **Its reply never serves an order that the notes didn't count as a danger** (`suspicions.stet`). Drawing the rings and adding up the risk are only tested.
 - **You're served exactly when the sandwich is your order,** and no move changes either order. If nobody is served in twelve laps, the most crumbs take the round, and a tie is yours (`round.stet`).
 
 The claims about what the page sends rest on Stet's model of a page's vars, which is experimental.

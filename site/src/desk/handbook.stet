@@ -77,7 +77,7 @@ view Rules() {
     <strong>"Small print."</strong>
     " A hairpin, a twist or an in-tray works along one of its tubes, and lets pieces cross by the"
     " other. A lone slice goes straight through a fork. The basement is too polite to go for the"
-    " win on its first move, or on its second in rounds 1 and 2."
+    " win on its first move, or on its second in rounds 1 and 2, unless you leave it no choice."
   </p>
   <p>
     <strong>"Lights."</strong>

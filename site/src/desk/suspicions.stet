@@ -91,9 +91,10 @@ pub proof fn notes_ignore_its_order(round: Round, other_order: Stack, move: Move
 // The orders with which the basement would take the round, on this move's lap or by its reply.
 pub fn dangers(round: Round, move: Move, manner: Manner) -> List<Stack> {
   claim if round.position.after(move) is some(next) and next.sandwich != round.your_order {
-    is_trying = 2 * manner.polite_turns <= next.laps < 12
     every order: Stack {
-      result.has(order) == (order == next.sandwich or (is_trying and next.can_make(order)))
+      would_take = next.laps >= 2 * manner.polite_turns or next.must_make(order)
+      result.has(order)
+        == (order == next.sandwich or (next.laps < 12 and next.can_make(order) and would_take))
     }
   } else {
     result.is_empty()
@@ -101,8 +102,12 @@ pub fn dangers(round: Round, move: Move, manner: Manner) -> List<Stack> {
 
   next = round.position.after(move) else return []
   if next.sandwich == round.your_order { return [] }
-  if manner.is_polite_at(next) { return [next.sandwich] }
-  next.within_reach() + [next.sandwich]
+
+  // It can only be polite if it has some other sandwich to make.
+  replies = next.within_reach()
+  has_a_choice = replies.any(stack => stack != replies[0])
+  if manner.is_polite_at(next) and has_a_choice { return [next.sandwich] }
+  replies + [next.sandwich]
 }
 
 // Its reply never serves an order that wasn't ringed.
