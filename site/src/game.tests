@@ -1,6 +1,6 @@
 import json
 import random
-import test_tabs { BrowserTab, becomes_true, css, open_blank_tab, wait }
+import test_tabs { BrowserTab, becomes_true, css, open_blank_tab, open_tab, wait }
 import ./helpers { draft, on_ticket, open_game, play_moves, saved_round, send_and_skip, text_of }
 import ./rules/grid { Room, offices }
 import ./rules/tiles { Kind }
@@ -40,6 +40,33 @@ test "a save that's damaged, or breaks the rules, gives way to a new night" {
   tab.store(:local, "night", text)
   tab.visit("/")
   expect text_of(tab, ".tallies li").starts_with("Lap 1/12") and tab.count(css(".won")) == 0
+}
+
+test "closing the invitation in a tab that was left open doesn't lose the night" {
+  forgotten = open_tab("/", browser: "yours")
+  tab = open_game()
+  play_moves(tab, [("Hairpin", 103), ("Fork", 203)])
+
+  forgotten.click("Play for it")
+  tab.reload()
+  expect tab.count(css(".score-place .you .won")) == 1
+}
+
+test "going back to a tab that was left in the middle of a lap doesn't undo a round" {
+  forgotten = open_game()
+  draft(forgotten, "Hairpin", 103)
+  forgotten.click("Send it")
+  forgotten.hide()
+
+  tab = open_tab("/", browser: "yours")
+  wait(1600ms)
+  tab.click("Skip the lap")
+  play_moves(tab, [("Fork", 203)])
+
+  forgotten.show()
+  wait(15s)
+  tab.reload()
+  expect tab.count(css(".score-place .you .won")) == 1
 }
 
 test "the sandwich flies, unless less motion has been asked for" {
