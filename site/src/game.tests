@@ -1,7 +1,9 @@
 import json
 import random
 import test_tabs { BrowserTab, becomes_true, css, open_blank_tab, open_tab, wait }
-import ./helpers { draft, on_ticket, open_game, play_moves, saved_round, send_and_skip, text_of }
+import ./helpers {
+  draft, on_ticket, open_game, play_moves, saved_diary, saved_round, send_and_skip, text_of,
+}
 import ./rules/grid { Room, offices }
 import ./rules/tiles { Kind }
 
@@ -67,6 +69,43 @@ test "going back to a tab that was left in the middle of a lap doesn't undo a ro
   wait(15s)
   tab.reload()
   expect tab.count(css(".score-place .you .won")) == 1
+}
+
+// Does anything that a player might, short of starting a new night.
+fn potter(tab: BrowserTab, edit rng: random.Rng) {
+  tab.show()
+  match rng.below(8) {
+    0 => tab.hide()
+    1 => tab.reload()
+    2 | 3 => tab.press("f")
+    4 => wait([800ms, 1600ms, 8s][rng.below(3)])
+    else => {
+      tab.press("escape")
+      if tab.is_visible("Next round") { tab.click("Next round") }
+      draft(tab, Kind.all[rng.below(Kind.all.size)].title, rng.between(101, 105))
+      tab.press("s")
+    }
+  }
+}
+
+test "whatever is done in two tabs, no saved move is undone, and they end up showing one night" {
+  set_time_limit(120s)
+  var rng = random.new(each(0..4))
+  tabs = [open_game(), open_game()]
+  for tab in tabs { tab.set_frame_rate(10) }
+
+  for _ in 0..60 {
+    before = saved_diary(tabs[0])
+    potter(tabs[rng.below(2)], edit rng)
+    after = saved_diary(tabs[0])
+    expect after.seed == before.seed and after.earlier_winners.starts_with(before.earlier_winners)
+    expect after.earlier_winners != before.earlier_winners or after.moves.starts_with(before.moves)
+  }
+
+  for tab in tabs { tab.show() }
+  wait(30s)
+  expect on_ticket(tabs[0], "now") == on_ticket(tabs[1], "now")
+  expect text_of(tabs[0], ".tallies, .spike") == text_of(tabs[1], ".tallies, .spike")
 }
 
 test "the sandwich flies, unless less motion has been asked for" {

@@ -56,8 +56,11 @@ pub fn play_moves(tab: BrowserTab, moves: [(Str, Int)]) {
   }
 }
 
+pub fn saved_diary(tab: BrowserTab) -> Diary {
+  json.decode<Diary>(tab.stored(:local, "night") else panic("nothing was saved"))
+}
+
 // The round as it was saved, for checking the page's figures against the rules.
 pub fn saved_round(tab: BrowserTab) -> Round {
-  text = tab.stored(:local, "night") else panic("nothing was saved")
-  (json.decode<Diary>(text).replay() else panic("the save breaks the rules")).round
+  (saved_diary(tab).replay() else panic("the save breaks the rules")).round
 }
