@@ -31,7 +31,7 @@ It's written in Stet, whose pages are experimental. It has only been tried in Ch
 - A floor goes dark every three laps. There a tile can be rotated, but not laid.
 - Each of your laps earns a crumb for each layer that's in place, unless that sandwich has been round before. After twelve laps the most crumbs take the round, and a tie is yours.
 - The basement supposes that you like crumbs, and updates its odds on all 24 orders after each of your moves, so it can be bluffed. From round 2 it uses those odds to block you. It doesn't go for the win on its first move, or on its second in rounds 1 and 2, unless every legal move would win. After those polite moves, it always takes a win that's there.
-- The night is saved in the browser after each move. Two tabs play separately, and the last to move is the one that's saved.
+- The night is saved in the browser after each move. Every tab follows the same night, and you can move in any of them. A tab in the background is silent.
 
 ## Your notes
 
@@ -69,6 +69,7 @@ The claims about what the page sends rest on Stet's model of a page's vars, whic
 - That each round's first tubes work, that there are always two orders to deal, and that nothing else makes the deal or the basement panic.
 - Adding up the crumbs, the score, and how good the deductions and the blocking are.
 - That a save brings back the same night. Loading checks that its moves are legal, and not that the basement would have chosen them.
+- That one tab never undoes another's moves. Two tabs are played at random.
 - The notes' odds. Random rounds are played against a basement for each order that it could hold.
 - Everything that's drawn, and that the page does send your move and the basement does answer. Page tests read back the ticket, the strands, the flying sandwich, the slips and the notes. One drafts whole rounds by random clicks, hovers and keys, and compares what was on show with what was sent. Another makes the same clicks in nights that deal you different orders, and compares the replies and slips.
 

@@ -11,7 +11,7 @@ import ./scene/trail { basement_desk, resting_place, trails, your_desk }
 // A move counts as soon as it's made, but the page shows the night as it was until the lap is over.
 pub data Flight { before: Night, move: Move, lap: Lap, duration: F64 }
 
-live diary = storage.slot<Diary?>("night", none)
+live diary = storage.slot<Diary?>("night", none, on.outside_change: catch_up())
 
 var latest = @diary.value?.replay() else fresh_night()
 pub var is_first_visit = @diary.value is none
@@ -83,6 +83,17 @@ pub fn start_new_night() {
 fn fresh_night() -> Night { Night(u32(Random.below(1 << 32))) }
 
 fn save() { @diary.set(Diary.of_night(@latest)) }
+
+// A tab that fell behind would save an old night over the one that another tab is playing.
+fn catch_up() {
+  saved = @diary.value else return
+
+  // This tab is about to play the same reply, so it needn't cut your lap short or miss that one.
+  if saved.is_only_the_reply_to(@latest) { return }
+  @latest = saved.replay() else return
+  @is_first_visit = false
+  @flight = none
+}
 
 task fly {
   run while @flight is not none

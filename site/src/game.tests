@@ -46,10 +46,12 @@ test "a save that's damaged, or breaks the rules, gives way to a new night" {
 
 test "closing the invitation in a tab that was left open doesn't lose the night" {
   forgotten = open_tab("/", browser: "yours")
+  expect forgotten.is_visible("Play for it")
   tab = open_game()
   play_moves(tab, [("Hairpin", 103), ("Fork", 203)])
 
-  forgotten.click("Play for it")
+  forgotten.press("escape")
+  expect not forgotten.is_visible("Play for it")
   tab.reload()
   expect tab.count(css(".score-place .you .won")) == 1
 }
@@ -69,6 +71,22 @@ test "going back to a tab that was left in the middle of a lap doesn't undo a ro
   wait(15s)
   tab.reload()
   expect tab.count(css(".score-place .you .won")) == 1
+}
+
+test "a second tab follows the night, and cuts neither lap short in the first" {
+  (tab, other) = (open_game(), open_game())
+  draft(tab, "Hairpin", 103)
+  tab.click("Send it")
+
+  // With no wait, the basement answers in both tabs at once.
+  wait(each(0s, 3s))
+  tab.click("Skip the lap")
+  wait(2s)
+  expect text_of(tab, ".report") == "The basement laid the twist in room 104. The blower sighs."
+
+  wait(15s)
+  expect [tab, other].all(it => on_ticket(it, "now") == "toast on pickle on cheese on tomato")
+  expect saved_diary(tab).moves.size == 2
 }
 
 // Does anything that a player might, short of starting a new night.

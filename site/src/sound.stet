@@ -54,7 +54,8 @@ fn tone(
   length: F64 = 0.9,
   fall: F64 = 1.0,
 ) {
-  if not @is_on { return }
+  // Every tab follows the night, so those in the background keep quiet.
+  if not @is_on or not Window.is_visible() { return }
   context = @audio else return
   start = context.current_time + delay
 

@@ -21,3 +21,10 @@ pub fn Diary.replay(self) -> Night? {
   for move in @moves { _ = try night.round.play(move) }
   night
 }
+
+// Whether all that it adds to this night is the basement's next move.
+pub fn Diary.is_only_the_reply_to(self, night: Night) -> Bool {
+  night.round.position.mover() == :basement
+    and not @moves.is_empty()
+    and Diary { ..self, moves: @moves[..@moves.size - 1] } == Diary.of_night(night)
+}
