@@ -1,7 +1,10 @@
 // Ways to play the page, and to read it back.
 import json
 import test_tabs { BrowserTab, css, open_blank_tab, wait }
+import ./basement/opponent { manner_in, reply }
 import ./rules/diary { Diary }
+import ./rules/night { Night }
+import ./rules/position { Move }
 import ./rules/round { Round }
 
 // With seed 1, the sandwich starts as cheese on tomato on pickle on toast, in these tubes:
@@ -17,6 +20,16 @@ pub fn open_game(save: Str = `{"seed": 1}`, browser: Str = "yours") -> BrowserTa
   tab.store(:local, "sound", "false")
   tab.visit("/")
   tab
+}
+
+pub fn open_night(night: Night) -> BrowserTab { open_game(save: json.encode(Diary.of_night(night))) }
+
+// Plays your move and the basement's reply, with no page.
+pub fn exchange(edit night: Night, move: Move) {
+  expect night.round.play(move) is not none
+  if night.round.verdict() is none {
+    expect night.round.play(reply(night.round, manner_in(night.round_number()))) is not none
+  }
 }
 
 pub fn draft(tab: BrowserTab, tool: Str, room: Int) {

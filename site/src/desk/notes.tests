@@ -1,5 +1,9 @@
 import test_tabs { BrowserTab, css }
-import ../helpers { draft, open_game, play_moves, text_of }
+import ../helpers { draft, exchange, open_game, open_night, play_moves, text_of }
+import ../rules/grid { Room }
+import ../rules/night { Night }
+import ../rules/position { Move }
+import ../rules/tiles { Tile }
 
 with test_tabs
 
@@ -110,6 +114,24 @@ test "the last order that's left is certain, and is still shown once it has been
   expect text_of(tab, ".risk strong") == "100% risk" and tab.texts(css(".exposed")) == ["100%"]
   helpers.send_and_skip(tab)
   expect tab.count(css(".score-place .basement .won")) == 2 and figures(tab) == certain
+}
+
+test "a slight risk isn't shown as none, nor a likely order as certain" {
+  var night = Night.after_rounds(11, [:you]) else panic("nobody has three")
+  yours: List<(Int, Tile)> = [
+    (401, :hairpin(:upright)), (201, :hairpin(:upright)), (305, :fork(:left)),
+    (104, :hairpin(:level)),
+  ]
+  for (number, tile) in yours {
+    exchange(edit night, Move { room: Room.numbered(number), tile })
+  }
+
+  tab = open_night(night)
+  draft(tab, "Twist", 205)
+  tab.click("Rotate")
+  expect tab.texts(css(".exposed")) == ["<1%"]
+  expect (figures(tab)[0], text_of(tab, ".risk"))
+    == (">99%", "<1% risk that this move hands it lunch. The ringed ones would do it.")
 }
 
 test "the handbook gives each reason for a no" {
