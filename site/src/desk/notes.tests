@@ -1,4 +1,6 @@
+import random
 import test_tabs { BrowserTab, css }
+import ../basement/opponent { manner_in }
 import ../helpers { draft, exchange, open_game, open_night, play_moves, text_of }
 import ../rules/grid { Room }
 import ../rules/night { Night }
@@ -132,6 +134,42 @@ test "a slight risk isn't shown as none, nor a likely order as certain" {
   expect tab.texts(css(".exposed")) == ["<1%"]
   expect (figures(tab)[0], text_of(tab, ".risk"))
     == (">99%", "<1% risk that this move hands it lunch. The ringed ones would do it.")
+}
+
+// You make new sandwiches that serve nobody, for as long as you can or until your last move.
+fn drawn_out_round(seed: u32) -> Night {
+  var night = Night(seed), rng = random.new(seed)
+  for _ in 0..5 {
+    round = copy night.round
+    fresh = round.position.choices().filter(it => {
+      it.made != round.your_order and not round.position.seen.has(it.made)
+    })
+
+    choice = rng.sample(fresh, min(fresh.size, 8)).first_where(it => {
+      not dangers(round, it.move, manner_in(1)).has(round.basement_order)
+    }) else break
+
+    exchange(edit night, choice.move)
+  }
+
+  night
+}
+
+test "however long the odds, only what can't happen is 0%, and only what must is 100%" {
+  set_time_limit(120s)
+  tab = open_night(drawn_out_round(u32(each(0..16))))
+  possible = figures(tab).count(figure => figure != "no")
+  expect figures(tab).has("100%") == (possible == 1) and not figures(tab).has("0%")
+
+  for tool in ["Hairpin", "Fork", "Twist"] {
+    for room in 101..=105 {
+      draft(tab, tool, room)
+      if tab.is_disabled("Send it") { continue }
+      (risk, ringed) = (text_of(tab, ".risk"), tab.count(css(".exposed")))
+      expect risk.starts_with("0%") == (ringed == 0) and risk.contains("ringed") == (ringed > 0)
+      expect risk.starts_with("100%") == (ringed == possible)
+    }
+  }
 }
 
 test "the handbook gives each reason for a no" {
