@@ -41,7 +41,7 @@ While a round is on, the notes say "no" to just the orders that you can tell the
 - any sandwich that the round's first move could have made, since those are never dealt;
 - any sandwich that the basement could have made and didn't, once it had stopped being polite. Passing one up while polite rules nothing out.
 
-The other orders share all the odds, by how well they explain its moves. When you draft a move, the ones that your lap or its reply would serve are ringed, and the risk is the sum of their odds.
+The other orders share all the odds, by how well they explain its moves. When you draft a move, the ones that your lap or its reply would serve are ringed, and the risk is the sum of their odds. No figure is rounded to 0% or 100%: those read "<1%" and ">99%".
 
 ## What's proved
 

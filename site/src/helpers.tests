@@ -22,7 +22,9 @@ pub fn open_game(save: Str = `{"seed": 1}`, browser: Str = "yours") -> BrowserTa
   tab
 }
 
-pub fn open_night(night: Night) -> BrowserTab { open_game(save: json.encode(Diary.of_night(night))) }
+pub fn open_night(night: Night) -> BrowserTab {
+  open_game(save: json.encode(Diary.of_night(night)))
+}
 
 // Plays your move and the basement's reply, with no page.
 pub fn exchange(edit night: Night, move: Move) {

@@ -65,3 +65,13 @@ pub fn Hunch.chance_that(self, is_true_of: fn(Stack) -> Bool) -> F64 {
 pub fn Hunch.chance_of(self, order: Stack) -> F64 { @chance_that(other => other == order) }
 
 pub fn percent(chance: F64) -> Int { (chance * 100.0).round().to_int_clamped(0, 100) }
+
+// The chance as it's shown. Only what can't be is 0%, and only what must be is 100%.
+pub fn Hunch.figure_that(self, is_true_of: fn(Stack) -> Bool) -> Text {
+  chance = @chance_that(is_true_of)
+  match percent(chance) {
+    0 if chance > 0.0 => "<1%"
+    100 if @chance_that(order => not is_true_of(order)) > 0.0 => ">99%"
+    rounded => "{rounded}%"
+  }
+}

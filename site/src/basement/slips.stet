@@ -4,8 +4,8 @@ import ../rules/sandwich { Filling, Stack, describe, menu }
 import ../rules/tiles { Kind }
 import ./deduction { Hunch, deduce, percent }
 
-// `certainty` is the percent chance that the basement gives to what the slip says of your order.
-pub data Deduction { remark: Text, guess: Text, certainty: Int }
+// `certainty` is the chance that the basement gives to what the slip says of your order.
+pub data Deduction { remark: Text, guess: Text, certainty: Text }
 
 data Guess { filling: Filling, level: Int }
 
@@ -48,9 +48,9 @@ fn retract(edit standing: List<Guess>, hunch: Hunch) -> Text? {
 }
 
 // Names the whole order once that's likelier than not, and until then one more layer of it.
-fn venture(edit standing: List<Guess>, hunch: Hunch) -> (Text, Int) {
+fn venture(edit standing: List<Guess>, hunch: Hunch) -> (Text, Text) {
   if menu.first_where(order => hunch.chance_of(order) > 0.5) is some(order) {
-    return ("It's {describe(order)}, isn't it.", percent(hunch.chance_of(order)))
+    return ("It's {describe(order)}, isn't it.", hunch.figure_that(other => other == order))
   }
 
   // When all four layers have been guessed, it repeats the one that it's surest of.
@@ -59,16 +59,16 @@ fn venture(edit standing: List<Guess>, hunch: Hunch) -> (Text, Int) {
   guess = candidates.max_by(it => it.certainty(hunch)) else panic("there's always a guess")
   if not standing.has(guess) { standing.push(guess) }
 
-  certainty = guess.certainty(hunch)
-  if certainty < 33 { return ("Might you want {guess.words()}?", certainty) }
-  ("You want {guess.words()}, don't you.", certainty)
+  figure = hunch.figure_that(order => guess.fits(order))
+  if guess.certainty(hunch) < 33 { return ("Might you want {guess.words()}?", figure) }
+  ("You want {guess.words()}, don't you.", figure)
 }
 
 fn Guess.overlaps(self, other: Guess) -> Bool { @filling == other.filling or @level == other.level }
 
-fn Guess.certainty(self, hunch: Hunch) -> Int {
-  percent(hunch.chance_that(order => order[@level] == @filling))
-}
+fn Guess.fits(self, order: Stack) -> Bool { order[@level] == @filling }
+
+fn Guess.certainty(self, hunch: Hunch) -> Int { percent(hunch.chance_that(order => @fits(order))) }
 
 fn Guess.words(self) -> Text {
   places = ["at the bottom", "second from the bottom", "second from the top", "on top"]

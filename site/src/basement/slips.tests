@@ -12,19 +12,22 @@ test "the first slip names the top of what you made" {
     Deduction {
       remark: "A fork. You pick at things. It's in your file.",
       guess: "You want the pickle on top, don't you.",
-      certainty: 38,
+      certainty: "38%",
     },
   ]
 }
 
-test "near misses all round one order give it away" {
-  slips = deductions_from([
+test "near misses all round one order give it away, but never for certain" {
+  misses: List<Turn> = [
     turn("pickle on tomato on toast on cheese"),
     turn("pickle on cheese on tomato on toast"),
     turn("tomato on pickle on cheese on toast"),
     turn("toast on tomato on cheese on pickle"),
-  ])
+  ]
+
+  slips = deductions_from(misses + misses + misses)
   expect slips[3].guess == "It's pickle on tomato on cheese on toast, isn't it."
+  expect slips[11].certainty == ">99%"
 }
 
 test "a bluff makes it take a guess back" {

@@ -20,30 +20,31 @@ fn chance_of(order: Stack) -> F64 {
   if order == game.round.basement_order { 1.0 } else { 0.0 }
 }
 
+fn is_ringed(order: Stack) -> Bool { chance_of(order) > 0.0 and @exposed.has(order) }
+
 pub view Notes() {
   <section class="notes">
     <h2>"What does the basement want?"</h2>
     <ol>
       for order in menu.sorted_by(it => (chance_of(it) == 0.0, -percent(chance_of(it)))) key order {
         chance = chance_of(order)
-        <li class.ruled-out={chance == 0.0} class.exposed={chance > 0.0 and @exposed.has(order)}>
+        <li class.ruled-out={chance == 0.0} class.exposed={is_ringed(order)}>
           <StackPicture stack={order}/>
           if chance == 0.0 {
             "no"
-          } else if percent(chance) == 0 {
-            "<1%"
+          } else if game.verdict is none {
+            "{@hunch.figure_that(other => other == order)}"
           } else {
-            "{percent(chance)}%"
+            "100%"
           }
         </li>
       }
     </ol>
     <p class="risk">
       if workbench.delivery is not none {
-        risk = percent(@hunch.chance_that(order => @exposed.has(order)))
-        <strong>"{risk}% risk"</strong>
+        <strong>"{@hunch.figure_that(order => @exposed.has(order))} risk"</strong>
         " that this move hands it lunch"
-        if risk > 0 { ". The ringed ones would do it." } else { "." }
+        if menu.any(is_ringed) { ". The ringed ones would do it." } else { "." }
       } else {
         "Your best guesses, from watching its moves."
       }

@@ -1,6 +1,5 @@
 import random
 import test_tabs { BrowserTab, css }
-import ../basement/opponent { manner_in }
 import ../helpers { draft, exchange, open_game, open_night, play_moves, text_of }
 import ../rules/grid { Room }
 import ../rules/night { Night }
@@ -136,20 +135,16 @@ test "a slight risk isn't shown as none, nor a likely order as certain" {
     == (">99%", "<1% risk that this move hands it lunch. The ringed ones would do it.")
 }
 
-// You make new sandwiches that serve nobody, for as long as you can or until your last move.
+// You try random moves that make a new sandwich, and take back any that ends the round.
 fn drawn_out_round(seed: u32) -> Night {
   var night = Night(seed), rng = random.new(seed)
-  for _ in 0..5 {
-    round = copy night.round
-    fresh = round.position.choices().filter(it => {
-      it.made != round.your_order and not round.position.seen.has(it.made)
-    })
-
-    choice = rng.sample(fresh, min(fresh.size, 8)).first_where(it => {
-      not dangers(round, it.move, manner_in(1)).has(round.basement_order)
-    }) else break
-
-    exchange(edit night, choice.move)
+  for _ in 0..10 {
+    position = copy night.round.position
+    fresh = position.choices().filter(it => not position.seen.has(it.made))
+    choice = rng.choice(fresh) else break
+    var next = night
+    exchange(edit next, choice.move)
+    if next.round.verdict() is none { night = next }
   }
 
   night

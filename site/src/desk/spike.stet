@@ -29,7 +29,7 @@ fn slips_for(night: Night) -> List<Slip> {
     if round.turns[lap - 1].mover == :you {
       deduction = deduced[lap / 2]
       slips.push(Slip {
-        heading: "{deduction.certainty}% sure",
+        heading: "{deduction.certainty} sure",
         words: deduction.remark,
         guess: deduction.guess,
       })
