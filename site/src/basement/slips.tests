@@ -62,3 +62,17 @@ test "a slip doesn't take a guess back and then make it again" {
   expect slip.remark == "We said the tomato at the bottom. Kindly shred that."
   expect not slip.guess.contains("the tomato at the bottom")
 }
+
+test "whatever you make, the slips never contradict themselves" (made: [u8; 6]) {
+  var said = List<Guess>()
+  for slip in deductions_from(made.map(index => turn(describe(menu[index % menu.size])))) {
+    shredded = guesses.filter(it => slip.remark.contains(it.words()))
+    expect shredded.all(it => said.has(it))
+    said.retain(it => not shredded.has(it))
+
+    guess = guesses.first_where(it => slip.guess.contains(it.words())) else continue
+    expect not shredded.has(guess)
+    expect said.all(it => (it.filling == guess.filling) == (it.level == guess.level))
+    said.push(guess)
+  }
+}
