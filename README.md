@@ -70,6 +70,7 @@ The claims about what the page sends rest on Stet's model of a page's vars, whic
 - Adding up the crumbs, the score, and how good the deductions and the blocking are.
 - That a save brings back the same night. Loading checks that its moves are legal, and not that the basement would have chosen them.
 - That one tab never undoes another's moves. Two tabs are played at random.
+- That the slips don't contradict themselves.
 - The notes' odds. Random rounds are played against a basement for each order that it could hold.
 - Everything that's drawn, and that the page does send your move and the basement does answer. Page tests read back the ticket, the strands, the flying sandwich, the slips and the notes. One drafts whole rounds by random clicks, hovers and keys, and compares what was on show with what was sent. Another makes the same clicks in nights that deal you different orders, and compares the replies and slips.
 

@@ -27,9 +27,14 @@ fn deductions_from(your_turns: [Turn], round_number: Int = 1) -> List<Deduction>
     hunch = deduce(your_turns[..index + 1])
     kind = turn.move.tile.kind()
     earlier_uses = your_turns[..index].count(earlier => earlier.move.tile.kind() == kind)
-    remark =
-      retract(edit standing, hunch) else remark_on(kind, (earlier_uses + round_number - 1) % 3)
-    (guess, certainty) = venture(edit standing, hunch)
+    mistakes = retract(edit standing, hunch)
+    remark = if mistakes.is_empty() {
+      remark_on(kind, (earlier_uses + round_number - 1) % 3)
+    } else {
+      "We said {mistakes.map(it => it.words()).join(" and ")}. Kindly shred that."
+    }
+
+    (guess, certainty) = venture(edit standing, mistakes, hunch)
     sent.push(Deduction { remark, guess, certainty })
   }
 
@@ -37,24 +42,24 @@ fn deductions_from(your_turns: [Turn], round_number: Int = 1) -> List<Deduction>
 }
 
 // Takes back each earlier guess that a rival has overtaken.
-fn retract(edit standing: List<Guess>, hunch: Hunch) -> Text? {
+fn retract(edit standing: List<Guess>, hunch: Hunch) -> List<Guess> {
   mistakes = standing.filter(guess => {
     guesses.any(rival => rival.overlaps(guess) and rival.certainty(hunch) > guess.certainty(hunch))
   })
 
-  if mistakes.is_empty() { return none }
   standing.retain(guess => not mistakes.has(guess))
-  "We said {mistakes.map(guess => guess.words()).join(" and ")}. Kindly shred that."
+  mistakes
 }
 
 // Names the whole order once that's likelier than not, and until then one more layer of it.
-fn venture(edit standing: List<Guess>, hunch: Hunch) -> (Text, Text) {
+fn venture(edit standing: List<Guess>, mistakes: [Guess], hunch: Hunch) -> (Text, Text) {
   if menu.first_where(order => hunch.chance_of(order) > 0.5) is some(order) {
     return ("It's {describe(order)}, isn't it.", hunch.figure_that(other => other == order))
   }
 
-  // When all four layers have been guessed, it repeats the one that it's surest of.
-  fresh = guesses.filter(it => not standing.any(earlier => earlier.overlaps(it)))
+  // When there's nothing new to guess, it repeats the one that it's surest of.
+  fresh =
+    guesses.filter(it => not mistakes.has(it) and not standing.any(earlier => earlier.overlaps(it)))
   candidates = if fresh.is_empty() { copy standing } else { fresh }
   guess = candidates.max_by(it => it.certainty(hunch)) else panic("there's always a guess")
   if not standing.has(guess) { standing.push(guess) }
