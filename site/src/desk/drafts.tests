@@ -25,6 +25,11 @@ test "a refusal names the piece and what would become of it" {
     == "bend, rising: The pickle would be caught in a loop."
 }
 
+test "a move that leaves two junctions waiting for each other is refused for that reason" {
+  expect drafted("..7Dv ..... ..D<< ..R.<", :wrench, 105)
+    == "junction, up: The pickle would wait for ever in room 204. Two junctions lead to each other."
+}
+
 test "the wrench goes round the other ways that a tile can lie, and needs a tile" {
   expect drafted(forked, :wrench, 403, turns: 1)
     == "fork, left: Rotate the fork in room 403. Every piece gets home."
