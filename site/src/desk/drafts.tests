@@ -1,3 +1,6 @@
+import random
+import ../rules/board { Board }
+import ../rules/grid { offices }
 import ../rules/helpers { position_of }
 
 fn drafted(plan: Str, tool: Tool, room: Int, turns: Size = 0) -> Text {
@@ -35,4 +38,40 @@ test "the wrench goes round the other ways that a tile can lie, and needs a tile
     == "fork, left: Rotate the fork in room 403. Every piece gets home."
   expect drafted(forked, :wrench, 403, turns: 3) == drafted(forked, :wrench, 403)
   expect drafted(forked, :wrench, 101) == "There's no tile there to rotate."
+}
+
+// What has become of the piece, going by where it is and where its layers have been.
+fn fate_of(mishap: Mishap, lap: Lap, board: Board) -> Text {
+  piece = mishap.piece
+  if piece.room.row < 0 { return "through the roof" }
+  expect piece.room.is_office()
+  if tiles.way_out(board.at(piece.room), piece.heading) is none {
+    return "the wrong way into room {piece.room.number()}"
+  }
+
+  if lap.legs.any(
+    leg => leg.entering.room == piece.room and piece.layers.any(it => leg.carries(it))
+  ) {
+    return "caught in a loop"
+  }
+
+  expect board.at(piece.room) is some(:junction(_)) and not lap.visits(piece.room)
+  "wait for ever in room {piece.room.number()}"
+}
+
+test "as the tubes get tangled, each refusal says what really becomes of a piece" (seed: u32) {
+  set_time_limit(120s)
+  start = position_of(forked)
+  every_tile = Kind.all.flat_map(kind => kind.sample.rotations())
+  var board = start.board, rng = random.new(seed)
+  for _ in 0..1000 {
+    changed =
+      board.with_tile(offices[rng.below(offices.size)], every_tile[rng.below(every_tile.size)])
+    lap = blow(changed, start.sandwich)
+    if lap.ending is :astray(mishap) {
+      expect explain_mishap(mishap).contains(fate_of(mishap, lap, changed))
+    } else if lap.legs.size + 2 >= blow(board, start.sandwich).legs.size {
+      board = changed
+    }
+  }
 }
