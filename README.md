@@ -25,7 +25,7 @@ It's written in Stet, whose pages are experimental. It has only been tried in Ch
 | In-tray | Keeps a piece waiting. |
 
 - Pieces go straight through empty rooms, and thin ones fly faster. A return pipe, which is a chain of junctions, catches whatever leaves by the sides or the bottom. Each lap starts with the sandwich that the last one left.
-- A move is illegal if a piece would leave through the roof, run into a fork or a junction the wrong way, or be caught in a loop. A junction opens only once in a lap. It goes by where the tubes lead, however thin a piece is, and two junctions that would wait for each other count as a loop.
+- A move is illegal if a piece would leave through the roof, run into a fork or a junction the wrong way, be caught in a loop, or wait for ever. A junction opens only once in a lap. It goes by where the tubes lead, however thin a piece is, so two junctions can wait for each other. A piece that could have come, and goes another way, costs it no time.
 - A tile may replace another, but not the one that was just worked on.
 - A lap can serve either order, whoever moved. The two orders differ, and the first move can't make either.
 - A floor goes dark every three laps. There a tile can be rotated, but not laid.
@@ -49,7 +49,7 @@ These hold for every call that returns. Working out a lap, and whether a move is
 
 - **No layer is lost or duplicated.** On any board, a lap that gets home delivers exactly the layers that set out, and between laps the sandwich has each filling once (`lap.stet`, `position.stet`).
 - **A move is legal only if every piece gets home.** A lap counts as home only when all its layers are at the outlet to the desks. Both players' moves go through one function, and a refused move changes nothing (`position.stet`, `round.stet`).
-- **No move is wrongly refused.** If it changes an office, keeps to the rules on warm and dark rooms, and its pieces could get home by moving in some order, it's legal (`position.stet`, `lap.stet`). Which way each tile sends a piece is only tested.
+- **No move is wrongly refused.** If it changes an office, keeps to the rules on warm and dark rooms, and its pieces could get home by moving in some order, it's legal (`position.stet`, `lap.stet`). That takes a junction's waiting as given, even for a lone slice that would never come. Which way each tile sends a piece, and the reason that's given for a refusal, are only tested.
 - **A move changes its own room and no other.** It leaves that room warm, counts as one lap, adds its sandwich to those that have been round, and is recorded as it happened (`position.stet`, `round.stet`).
 - **There's always a legal move** until the twelfth lap is over, and the move that the basement picks is legal (`position.stet`, `opponent.stet`). That a round's first tubes work is checked as it's dealt.
 - **What's within reach is exactly what legal moves can make** (`position.stet`). The deal, the basement and your notes all go by that.

@@ -63,6 +63,8 @@ fn explain_mishap(mishap: Mishap) -> Text {
     :through_the_roof => "The {piece} would shoot out through the roof."
     :wrong_way => "The {piece} would jam, going the wrong way into room {room}."
     :circling => "The {piece} would be caught in a loop."
+    :kept_waiting =>
+      "The {piece} would wait for ever in room {room}. " + "Two junctions lead to each other."
   }
 }
 

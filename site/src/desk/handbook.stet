@@ -76,8 +76,10 @@ view Rules() {
   <p>
     <strong>"Small print."</strong>
     " A hairpin, a twist or an in-tray works along one of its tubes, and lets pieces cross by the"
-    " other. A lone slice goes straight through a fork. The basement is too polite to go for the"
-    " win on its first move, or on its second in rounds 1 and 2, unless you leave it no choice."
+    " other. A lone slice goes straight through a fork. A junction waits for any piece whose tubes"
+    " lead to it, even by a spout that it wouldn't take, so two that lead to each other can jam."
+    " The basement is too polite to go for the win on its first move, or on its second in rounds 1"
+    " and 2, unless you leave it no choice."
   </p>
   <p>
     <strong>"Lights."</strong>

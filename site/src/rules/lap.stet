@@ -12,7 +12,7 @@ import ./sandwich { Filling, Stack }
 import ./tiles { way_out }
 
 // Why a piece can't get home.
-pub type Trouble = through_the_roof | wrong_way | circling
+pub type Trouble = through_the_roof | wrong_way | circling | kept_waiting
 
 pub data Mishap { trouble: Trouble, piece: Piece }
 pub type Ending = home(Stack) | astray(Mishap)
@@ -90,9 +90,7 @@ fn fly_home(board: Board, sandwich: Stack, edit legs: List<Leg>) -> Piece fails 
     invariant are_on_runs(board, flying)
     decreases (rooms_left(Stage { flying, legs }), steps_left(board, flying))
 
-    // If no piece can move, some junctions are waiting for each other.
-    next = flying.find_where(piece => can_move(board, piece, flying))
-      else fail Mishap { trouble: :circling, piece: flying[0] }
+    next = flying.find_where(piece => can_move(board, piece, flying)) else fail standstill(flying)
     advance(board, edit flying, next, edit legs)
 
     spec step = history.end.step_to(Stage { flying, legs }, board, next)
@@ -102,6 +100,13 @@ fn fly_home(board: Board, sandwich: Stack, edit legs: List<Leg>) -> Piece fails 
   }
 
   flying[0]
+}
+
+// If no piece can move, some offices' junctions are waiting for each other. A piece in the return
+// pipe, or one that has got home, isn't to blame.
+fn standstill(flying: [Piece]) -> Mishap {
+  piece = flying.max_by(it => it.room.is_office()) else panic("a lap has a piece")
+  Mishap { trouble: :kept_waiting, piece }
 }
 
 // The newest leg is the one that brought the newest piece to where it is.

@@ -54,7 +54,7 @@ test "two junctions that wait for each other jam, even by a spout that no piece 
   // The pickle waits in 204 for the rest, which is in 205. Only a lone slice crosses the fork in
   // 103, but the junction in 105 joins its spout up to 205.
   expect outcome("..7Dv ..... ..D<< ..R..") == "cheese on toast on pickle on tomato"
-  expect outcome("..7Dv ..... ..D<< ..R.^").ends_with(": circling")
+  expect outcome("..7Dv ..... ..D<< ..R.^") == "pickle: kept_waiting"
 }
 
 // The model works backward from the desk, and asks what comes out of each room on each side. It
