@@ -16,7 +16,8 @@ import ./workbench
 
 // Only these two make a move, and each has claims about which move that is.
 claim never uses game.play except [workbench.send, game.make_reply]
-claim never uses Round.play except [game.play, Diary.replay]
+claim never uses Round.play except [game.launch, Diary.replay]
+claim never uses game.launch except [game.play]
 
 view Page() {
   <main

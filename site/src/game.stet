@@ -39,6 +39,7 @@ fn last_stop_in(tonight: Night) -> Point {
 
 pub fn play(move: Move) {
   claim before launch(_, launched) { launched == move }
+  claim launch.calls.size == 1
 
   @flight = launch(edit @latest, move) else return
   @flight_time = 0.0
@@ -54,6 +55,13 @@ fn launch(edit tonight: Night, move: Move) -> Flight? {
       and (it.before, it.move, it.lap) == (old tonight, move, start.preview(move))
   } else {
     identical(tonight, old tonight)
+  }
+
+  // The night changes by that one move, which is refused only if the rules refuse it.
+  claim if (old tonight).round.after(move) is some(next) {
+    result is not none and tonight == Night { ..old tonight, round: next }
+  } else {
+    result is none
   }
 
   before = copy tonight
@@ -126,9 +134,13 @@ task answer {
 }
 
 fn make_reply() {
+  // It never takes your turn, or moves while a lap is flying.
+  claim before play(_) { @flight is none and @round.position.laps % 2 == 1 }
+
   // Nothing goes into its move but this round as it stands, and `reply` can't peek at that.
   claim before play(move) { move == reply(@round, manner_in(@night.round_number())) }
   claim play.calls.size == 1
 
+  if not @is_basement_thinking { panic("`answer` stops when the basement stops thinking") }
   play(reply(@round, @manner))
 }

@@ -53,6 +53,7 @@ pub fn send() {
   spec position = old game.position
   claim before game.play(move) { old @draft == some(:tried(move, position.preview(move))) }
   claim before game.play(_) { old game.flight is none and position.mover() == :you }
+  claim game.play.calls.size <= 1
 
   if @delivery is none { return }
   some(:tried(move, _)) = copy @draft else return
