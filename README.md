@@ -60,6 +60,7 @@ These hold for every call that returns. Working out a lap, and whether a move is
 - **The notes rule out just the orders listed above, and never the basement's real one,** in a round where it has chosen its own moves. An order that's ruled out gets no odds (`suspicions.stet`). That every other order does get some is only tested.
 - **Its reply never serves an order that the notes didn't count as a danger** (`suspicions.stet`). Drawing the rings and adding up the risk are only tested.
 - **You're served exactly when the sandwich is your order,** and no move changes either order. If nobody is served in twelve laps, the most crumbs take the round, and a tie is yours (`round.stet`).
+- **The crumbs and the score add up as the rules say,** and three rounds take the night (`round.stet`, `night.stet`).
 
 The claims about what the page sends rest on Stet's model of a page's vars, which is experimental.
 
@@ -67,7 +68,7 @@ The claims about what the page sends rest on Stet's model of a page's vars, whic
 
 - That each tile does what the table says, including the order of the layers and the timing, and that each layer's route is unbroken. Laps are compared with examples worked by hand, with a model that works backward from the desk, and on random tangles with a model that works forward and knows which laps to refuse.
 - That each round's first tubes work, that there are always two orders to deal, and that nothing else makes the deal or the basement panic.
-- Adding up the crumbs, the score, and how good the deductions and the blocking are.
+- How good the deductions and the blocking are.
 - That a save brings back the same night. Loading checks that its moves are legal, and not that the basement would have chosen them.
 - That one tab never undoes another's moves. Two tabs are played at random.
 - That the slips don't contradict themselves.

@@ -65,10 +65,22 @@ fn fair_orders(start: Position) -> List<Stack> {
 pub fn Night.round_number(self) -> Int { @earlier_winners.size + 1 }
 
 pub fn Night.score(self, player: Player) -> Int {
+  // Each round counts once, for whoever took it.
+  spec took_this_one =
+    @round.verdict() == some(:served(player)) or @round.verdict() == some(:on_crumbs(player))
+  claim result == @earlier_winners.count_of(player) + Int(took_this_one)
+
   @earlier_winners.count(winner => winner == player) + Int(@round.verdict()?.winner() == player)
 }
 
 pub fn Night.champion(self) -> Player? {
+  // Three rounds take the night.
+  claim if result is some(player) {
+    @score(player) >= 3
+  } else {
+    @score(:you) < 3 and @score(:basement) < 3
+  }
+
   Player.all.first_where(player => @score(player) >= rounds_to_win)
 }
 

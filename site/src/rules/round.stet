@@ -1,7 +1,7 @@
 // One round: the two secret orders, the turns so far, and who has won.
 import ./lap { Lap }
 import ./position { Move, Player, Position, last_lap }
-import ./sandwich { Stack, crumbs_for, is_whole }
+import ./sandwich { Stack, crumbs_for, is_whole, layers_in_place }
 
 // What anyone watching could tell about a turn. The mover had let the sandwiches in `seen` go by,
 // and made one out of all those that were on offer.
@@ -43,8 +43,15 @@ pub fn Round.turns_by(self, player: Player) -> List<Turn> {
   @turns.filter(turn => turn.mover == player)
 }
 
-// Only a player's own laps earn them crumbs.
+// Only a player's own laps earn them crumbs, by their own order, and only for a new sandwich.
 pub fn Round.crumbs(self, player: Player) -> Int {
+  spec order = if player == :you { @your_order } else { @basement_order }
+  claim result == @turns.sum(turn => if turn.mover == player and not turn.seen.has(turn.made) {
+    layers_in_place(turn.made, order)
+  } else {
+    0
+  })
+
   @turns_by(player).sum(turn => crumbs_for(turn.made, @order_of(player), turn.seen))
 }
 
