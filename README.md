@@ -67,9 +67,9 @@ The claims about what the page sends rest on Stet's model of a page's vars, whic
 ## What's only tested
 
 - That each tile does what the table says, including the order of the layers and the timing, and that each layer's route is unbroken. Laps are compared with examples worked by hand, with a model that works backward from the desk, and on random tangles with a model that works forward and knows which laps to refuse.
-- That each round's first tubes work, that there are always two orders to deal, and that nothing else makes the deal or the basement panic.
+- That each round's first tubes work, that there are always two orders to deal, that neither gives the other away, and that nothing else makes the deal or the basement panic.
 - How good the deductions and the blocking are.
-- That a save brings back the same night. Loading checks that its moves are legal, and not that the basement would have chosen them.
+- That a save brings back the same night. Loading checks that its moves are legal, and not that the basement would have chosen them, so the notes can be wrong in a save that was edited by hand.
 - That one tab never undoes another's moves. Two tabs are played at random.
 - That the slips don't contradict themselves.
 - The notes' odds. Random rounds are played against a basement for each order that it could hold.

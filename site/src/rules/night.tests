@@ -14,6 +14,21 @@ test "whatever sandwich a round starts with, there are two fair orders to deal" 
   for stack in menu { expect fair_orders(Position(board, stack)).size >= 2 }
 }
 
+// A fair deal could still let the basement peek, if its own order gave yours away.
+test "neither order follows from the other" {
+  set_time_limit(120s)
+  deals = List.filled_by(400, seed => {
+    round = deal(u32(seed), 1 + seed % 5)
+    (
+      menu.find(round.your_order) else panic("on the menu"),
+      menu.find(round.basement_order) else panic("on the menu"),
+    )
+  })
+
+  // Even draws from the 552 pairs would hit about 285, and put yours first about 200 times.
+  expect Set.of(deals).size > 250 and 160 < deals.count(((yours, its)) => yours < its) < 240
+}
+
 fn hand_round_to(edit night: Night, player: Player) {
   if player == :you {
     night.round.your_order = night.round.position.sandwich
