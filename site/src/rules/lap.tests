@@ -57,6 +57,10 @@ test "two junctions that wait for each other jam, even by a spout that no piece 
   expect outcome("..7Dv ..... ..D<< ..R.^") == "pickle: kept_waiting"
 }
 
+test "a piece that comes back to a junction is in a loop, even if it's then kept waiting there" {
+  expect outcome("^HRtD tDTD< HvIL^ RR>>^") == "cheese: circling"
+}
+
 // The model works backward from the desk, and asks what comes out of each room on each side. It
 // answers with the layers and the time that they left the room's middle.
 fn comes_out(board: Board, room: Room, heading: Heading, depth: Int) -> (Stack, Int)? {
