@@ -64,7 +64,7 @@ fn explain_mishap(mishap: Mishap) -> Text {
     :wrong_way => "The {piece} would jam, going the wrong way into room {room}."
     :circling => "The {piece} would be caught in a loop."
     :kept_waiting =>
-      "The {piece} would wait for ever in room {room}. " + "Two junctions lead to each other."
+      "The {piece} would wait for ever in room {room}. Two junctions lead to each other."
   }
 }
 

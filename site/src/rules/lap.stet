@@ -90,7 +90,8 @@ fn fly_home(board: Board, sandwich: Stack, edit legs: List<Leg>) -> Piece fails 
     invariant are_on_runs(board, flying)
     decreases (rooms_left(Stage { flying, legs }), steps_left(board, flying))
 
-    next = flying.find_where(piece => can_move(board, piece, flying)) else fail standstill(flying)
+    next =
+      flying.find_where(piece => can_move(board, piece, flying)) else fail standstill(flying, legs)
     advance(board, edit flying, next, edit legs)
 
     spec step = history.end.step_to(Stage { flying, legs }, board, next)
@@ -104,9 +105,10 @@ fn fly_home(board: Board, sandwich: Stack, edit legs: List<Leg>) -> Piece fails 
 
 // If no piece can move, some offices' junctions are waiting for each other. A piece in the return
 // pipe, or one that has got home, isn't to blame.
-fn standstill(flying: [Piece]) -> Mishap {
+fn standstill(flying: [Piece], legs: [Leg]) -> Mishap {
   piece = flying.max_by(it => it.room.is_office()) else panic("a lap has a piece")
-  Mishap { trouble: :kept_waiting, piece }
+  has_come_back = legs.any(leg => leg.entering.room == piece.room)
+  Mishap { trouble: if has_come_back { :circling } else { :kept_waiting }, piece }
 }
 
 // The newest leg is the one that brought the newest piece to where it is.
