@@ -6,6 +6,8 @@ You each hold a secret order. Take turns laying or rotating a tube tile, and aft
 
 Pick a tile, click a room, and check the preview. Each colored strand is the route of one layer. Click the room again to rotate the tile, and then press **Send it**. The keys are 1 to 7 for tools, the arrows for rooms, R to rotate, S to send and F to skip a lap. The basement's slips tell you what it has worked out about you, and your yellow notes do the same to it.
 
+An arrow goes one room on from the drafted room, whether that's penciled in or pointed at, or else from the room that has the focus. With neither, it goes to 403. One that points out of the offices does nothing. When it isn't your turn, an arrow moves the focus and drafts nothing, then or later.
+
     stet run --watch    # serves the page, and needs Node 22.15 or later
     stet prove          # proves the claims
     stet test           # runs the tests, a few of them in Chromium
@@ -71,6 +73,7 @@ The claims about what the page sends rest on Stet's model of a page's vars, whic
 - How good the deductions and the blocking are.
 - That a save brings back the same night. Loading checks that its moves are legal, and not that the basement would have chosen them, so the notes can be wrong in a save that was edited by hand.
 - That one tab never undoes another's moves. Two tabs are played at random.
+- Where an arrow takes you. Random clicks, hovers and keys, in both players' turns, are compared with a model.
 - That the slips don't contradict themselves.
 - The notes' odds. Random rounds are played against a basement for each order that it could hold.
 - Everything that's drawn, and that the page does send your move and the basement does answer. Page tests read back the ticket, the strands, the flying sandwich, the slips and the notes. One drafts whole rounds by random clicks, hovers and keys, and compares what was on show with what was sent. Another makes the same clicks in nights that deal you different orders, and compares the replies and slips.

@@ -2,7 +2,7 @@
 import widgets/shortcuts { Command }
 import ./desk/drafts { Tool }
 import ./game
-import ./rules/grid { Heading, inlet }
+import ./rules/grid { Heading, Room, inlet, offices }
 import ./workbench
 
 pub type Request = pick(Tool) | step(Heading) | rotate | send | erase | skip
@@ -40,8 +40,16 @@ pub fn press(event: KeyEvent) {
 }
 
 fn step(heading: Heading) {
-  room = workbench.room?.next(heading) else inlet
+  start = if workbench.room is not none { workbench.room } else { focused_room() }
+  room = start?.next(heading) else inlet
   if not room.is_office() { return }
   workbench.press(room)
-  Window.focus("room-{room.number()}")
+  Window.focus(id_of(room))
 }
+
+fn focused_room() -> Room? {
+  buttons = Window.find(".rooms button", "id")
+  offices.first_where(room => buttons.has((id_of(room), true)))
+}
+
+fn id_of(room: Room) -> Text { "room-{room.number()}" }
