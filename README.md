@@ -58,6 +58,7 @@ These hold for every call that returns. Working out a lap, and whether a move is
 - **Each deal is fair.** The two orders differ, and neither is the first sandwich or one that the first move could make (`night.stet`).
 - **The basement takes any win that's there,** once it has had its polite moves. Before that it only wins if every legal move would (`opponent.stet`).
 - **A preview comes true.** The lap that follows a move equals that move's preview, in its route, its timing and the sandwich that it leaves (`round.stet`). The page sends only the move that's drafted, only on your turn, and the lap that it launches is that draft's preview (`workbench.stet`, `game.stet`). Drawing it is only tested.
+- **An arrow never sends a move, and drafts one only on your turn** (`keys.stet`, `workbench.stet`). Which key does which job is only tested.
 - **The basement can't peek.** Swap your order for any other, and until somebody is served, each move is recorded the same, and the basement's next move and its slips stay the same (`round.stet`, `opponent.stet`, `spike.stet`). The page plays just that move for it, and only on its turn, which is checked on every call. Nothing else on the page makes a move, apart from loading a save, such as another tab's (`game.stet`, `app.stet`). The odds and rings that are worked out for your notes are as blind to its order (`suspicions.stet`).
 - **The notes rule out just the orders listed above, and never the basement's real one,** in a round where it has chosen its own moves. An order that's ruled out gets no odds (`suspicions.stet`). That every other order does get some is only tested.
 - **Its reply never serves an order that the notes didn't count as a danger** (`suspicions.stet`). Drawing the rings and adding up the risk are only tested.

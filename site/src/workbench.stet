@@ -31,6 +31,13 @@ pub fn hover(over: Room?) { @hovered = over }
 
 // Pressing a room for the second time with the same tool rotates its tile.
 pub fn press(pressed: Room) {
+  // Out of turn it leaves nothing behind that could become a draft when your turn comes.
+  claim if old game.is_your_turn {
+    @room == pressed
+  } else {
+    (@penciled, @hovered, @turns) == old (@penciled, @hovered, @turns)
+  }
+
   pencil(pressed, if @penciled == pressed and @turns is some(turns) { turns + 1 } else { 0 })
 }
 
