@@ -79,7 +79,7 @@ The claims about what the page sends rest on Stet's model of a page's vars, whic
 - The notes' odds. Random rounds are played against a basement for each order that it could hold.
 - Everything that's drawn, and that the page does send your move and the basement does answer. Page tests read back the ticket, the strands, the flying sandwich, the slips and the notes. One drafts whole rounds by random clicks, hovers and keys, and compares what was on show with what was sent. Another makes the same clicks in nights that deal you different orders, and compares the replies and slips.
 
-The sounds are run by a test, but nobody has listened to them.
+Tests check which sounds start, with the sound on and off and in a hidden tab. Another runs them in Chromium, but nobody has listened to them.
 
 ## The code
 

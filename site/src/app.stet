@@ -12,7 +12,10 @@ import ./rules/diary { Diary }
 import ./rules/round { Round }
 import ./scene/scene { Scene }
 import ./sound
+import ./speaker { Speaker, WebAudio }
 import ./workbench
+
+with Speaker = WebAudio {}
 
 // Only these two make a move, and each has claims about which move that is.
 claim never uses game.play except [workbench.send, game.make_reply]

@@ -1,19 +1,17 @@
 // The building's noises, which are all synthesized.
-import browser
 import storage
 import ./game
 import ./rules/position { laps_per_floor }
+import ./speaker { Speaker, Tone }
 
 live setting = storage.slot("sound", true)
 pub live is_on = @setting.value
-
-var audio: AudioContext? = none
 
 pub fn toggle() { @setting.set(not @is_on) }
 
 // A browser allows sound only after a click or a key press, so each of those calls this.
 pub fn wake() {
-  if @audio is none and @is_on and window.supports("AudioContext") { @audio = AudioContext() }
+  if @is_on { Speaker.wake() }
 }
 
 live is_blowing = game.flight is not none
@@ -45,7 +43,6 @@ fn chime(pitches: [F64]) {
   for index, pitch in pitches { tone(pitch, delay: F64(index) * 0.14) }
 }
 
-// Times are in seconds, and the pitch ends at `fall` times what it began as.
 fn tone(
   pitch: F64,
   volume: F64 = 0.07,
@@ -56,20 +53,5 @@ fn tone(
 ) {
   // Every tab follows the night, so those in the background keep quiet.
   if not @is_on or not Window.is_visible() { return }
-  context = @audio else return
-  start = context.current_time + delay
-
-  source = OscillatorNode(context, type: :triangle)
-  source.frequency.set_value_at_time(pitch, start)
-  source.frequency.exponential_ramp_to_value_at_time(pitch * fall, start + length)
-
-  loudness = GainNode(context)
-  loudness.gain.set_value_at_time(0.0, start)
-  loudness.gain.linear_ramp_to_value_at_time(volume, start + swell)
-  loudness.gain.exponential_ramp_to_value_at_time(0.0001, start + length)
-
-  source.connect(loudness)
-  loudness.connect(context.destination)
-  source.start(start)
-  source.stop(start + length)
+  Speaker.play(Tone { pitch, volume, delay, swell, length, fall })
 }
