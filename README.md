@@ -33,7 +33,8 @@ It's written in Stet, whose pages are experimental. It has only been tried in Ch
 - A floor goes dark every three laps. There a tile can be rotated, but not laid.
 - Each of your laps earns a crumb for each layer that's in place, unless that sandwich has been round before. After twelve laps the most crumbs take the round, and a tie is yours.
 - The basement supposes that you like crumbs, and updates its odds on all 24 orders after each of your moves, so it can be bluffed. From round 2 it uses those odds to block you. It doesn't go for the win on its first move, or on its second in rounds 1 and 2, unless every legal move would win. After those polite moves, it always takes a win that's there.
-- The night is saved in the browser after each move. Every tab follows the same night, and you can move in any of them. A tab in the background is silent.
+- The night is saved in the browser after each move. Every tab follows the same night, and you can move in any of them.
+- No sound starts while the sound is off, or in a tab in the background. One that has started plays to its end, as do the rest of a chime's notes.
 
 ## Your notes
 
@@ -64,8 +65,9 @@ These hold for every call that returns. Working out a lap, and whether a move is
 - **Its reply never serves an order that the notes didn't count as a danger** (`suspicions.stet`). Drawing the rings and adding up the risk are only tested.
 - **You're served exactly when the sandwich is your order,** and no move changes either order. If nobody is served in twelve laps, the most crumbs take the round, and a tie is yours (`round.stet`).
 - **The crumbs and the score add up as the rules say,** and three rounds take the night (`round.stet`, `night.stet`).
+- **Nothing is sent to the speaker while the sound is off, or from a tab in the background** (`sound.stet`, `app.stet`), and only `speaker.stet` can use the browser's audio (`package.stet`). That the right sounds do start is only tested.
 
-The claims about what the page sends rest on Stet's model of a page's vars, which is experimental.
+The claims about what the page drafts, sends and sounds rest on Stet's model of a page's vars, which is experimental.
 
 ## What's only tested
 

@@ -22,6 +22,9 @@ claim never uses game.play except [workbench.send, game.make_reply]
 claim never uses Round.play except [game.launch, Diary.replay]
 claim never uses game.launch except [game.play]
 
+// Only `tone` starts a sound, and it has a claim about when.
+claim never uses Speaker.play except [sound.tone]
+
 view Page() {
   <main
     class="dark"

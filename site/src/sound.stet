@@ -51,6 +51,9 @@ fn tone(
   length: F64 = 0.9,
   fall: F64 = 1.0,
 ) {
+  // No sound starts while the sound is off, or in a tab in the background.
+  claim before Speaker.play(_) { @is_on and last Window.is_visible() returned true }
+
   // Every tab follows the night, so those in the background keep quiet.
   if not @is_on or not Window.is_visible() { return }
   Speaker.play(Tone { pitch, volume, delay, swell, length, fall })
