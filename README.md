@@ -33,7 +33,8 @@ It's written in Stet, whose pages are experimental. It has only been tried in Ch
 - A floor goes dark every three laps. There a tile can be rotated, but not laid.
 - Each of your laps earns a crumb for each layer that's in place, unless that sandwich has been round before. After twelve laps the most crumbs take the round, and a tie is yours.
 - The basement supposes that you like crumbs, and updates its odds on all 24 orders after each of your moves, so it can be bluffed. From round 2 it uses those odds to block you. It doesn't go for the win on its first move, or on its second in rounds 1 and 2, unless every legal move would win. After those polite moves, it always takes a win that's there.
-- The night is saved in the browser after each move. Every tab follows the same night, and you can move in any of them.
+- The basement learns only by watching. It starts with all 24 orders open, including its own and those that are never dealt, so a slip can name one of those. That way its slips don't hint at its own order.
+- The night is saved in the browser after each move, and loading accepts any save whose moves are legal. Every tab follows the same night, and you can move in any of them.
 - No sound starts while the sound is off, or in a tab in the background. One that has started plays to its end, as do the rest of a chime's notes.
 
 ## Your notes
@@ -44,7 +45,7 @@ While a round is on, the notes say "no" to just the orders that you can tell the
 - any sandwich that the round's first move could have made, since those are never dealt;
 - any sandwich that the basement could have made and didn't, once it had stopped being polite. Passing one up while polite rules nothing out.
 
-The other orders share all the odds, by how well they explain its moves. When you draft a move, the ones that your lap or its reply would serve are ringed, and the risk is the sum of their odds. No figure is rounded to 0% or 100%: those read "<1%" and ">99%".
+The other orders share all the odds, by how well they explain its moves. When you draft a move, the ones that your lap or its reply would serve are ringed, and the risk is the sum of their odds. That's the chance that the basement is served, and doesn't count a loss on crumbs. No figure is rounded to 0% or 100%: those read "<1%" and ">99%".
 
 ## What's proved
 
