@@ -4,9 +4,9 @@ A sandwich has been circling the pneumatic tubes of Pruitt & Sons since 1987. To
 
 You each hold a secret order. Take turns laying or rotating a tube tile, and after each move the sandwich makes a lap, being flipped, peeled and piled up on the way. Get it past your desk exactly as ordered to take the round. Three rounds take the night.
 
-Pick a tile, click a room, and check the preview. Each colored strand is the route of one layer. Click the room again to rotate the tile, and then press **Send it**. The keys are 1 to 7 for tools, the arrows for rooms, R to rotate, S to send and F to skip a lap. The basement's slips tell you what it has worked out about you, and your yellow notes do the same to it.
+Pick a tile, click a room, and check the preview. Each colored strand is the route of one layer. Click the room again to rotate the tile, and then press **Send it**. The keys are 1 to 7 for tools, the arrows for rooms, R to rotate, S to send, F to skip a lap and P to ring the porter. The basement's slips tell you what it has worked out about you, and your yellow notes do the same to it.
 
-An arrow goes one room on from the drafted room, whether that's penciled in or pointed at, or else from the room that has the focus. With neither, it goes to 403. One that points out of the offices does nothing. When it isn't your turn, an arrow moves the focus and drafts nothing, then or later.
+An arrow goes one room on from the drafted room, whether that's penciled in or pointed at, or else from the room that has the focus. With neither, it goes to 403. One that points out of the offices does nothing, and one that goes from a pointed-at room into the penciled one leaves its tile as it lies. When it isn't your turn, an arrow moves the focus and drafts nothing, then or later.
 
     stet run --watch    # serves the page, and needs Node 22.15 or later
     stet prove          # proves the claims
@@ -46,6 +46,18 @@ While a round is on, the notes say "no" to just the orders that you can tell the
 - any sandwich that the basement could have made and didn't, once it had stopped being polite. Passing one up while polite rules nothing out.
 
 The other orders share all the odds, by how well they explain its moves. When you draft a move, the ones that your lap or its reply would serve are ringed, and the risk is the sum of their odds. That's the chance that the basement is served, and doesn't count a loss on crumbs. No figure is rounded to 0% or 100%: those read "<1%" and ">99%".
+
+## The night porter
+
+**Ring the porter** to ask what you can make. Each round starts with two calls, and unused ones don't carry over. You can ring only on your turn, and only once in it. Ringing leaves your draft alone, and his list stays until you send a move.
+
+- The list has each sandwich that a legal move could make, with the crumbs that it would earn and the lowest risk of any move that makes it, as the ticket and your notes would give them.
+- Your own order comes first, and is marked. The rest go by most crumbs, then lowest risk, then by fillings from the top down, in the order tomato, cheese, pickle, toast.
+- Picking an entry selects the tool and pencils in the safest move that makes it. Ties go to the lowest room number, and then to the first tool in the tray, where a rotation is the wrench's. It's an ordinary draft, and nothing is sent.
+- Picking it again goes on to the next room where it can be made, with that room's safest move. Rooms go by risk and then by number, and the last leads back to the first. Once you've changed the penciled move or put it back, the entry starts again from its first room, even if you pencil the same move by hand. Pointing at another room changes nothing.
+- Risks are always compared as they're shown, with "<1%" between 0% and 1%, and ">99%" between 99% and 100%. So two moves that both read 3% tie.
+- Calls are saved with the night and shared by every tab, and a reload brings the list back at no cost. A night that was saved before he was hired has two calls left.
+- He carries no tales. The basement never hears that you rang, and he doesn't know its order.
 
 ## What's proved
 
