@@ -40,15 +40,15 @@ pub fn press(event: KeyEvent) {
 }
 
 fn step(heading: Heading) {
-  // An arrow never sends a move. It drafts only by pressing a room, which does nothing out of turn.
+  // An arrow never sends a move. It drafts only by entering a room, which does nothing out of turn.
   claim never uses game.play
   claim never uses workbench.hover
-  claim never uses workbench.pencil except [workbench.press]
+  claim never uses workbench.pencil except [workbench.enter]
 
   start = if workbench.room is not none { workbench.room } else { focused_room() }
   room = start?.next(heading) else inlet
   if not room.is_office() { return }
-  workbench.press(room)
+  workbench.enter(room)
   Window.focus(id_of(room))
 }
 

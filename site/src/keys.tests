@@ -1,6 +1,6 @@
 import random { Rng }
 import test_tabs { BrowserTab, becomes_true, css, wait }
-import ./helpers { draft, open_game, saved_diary, text_of }
+import ./helpers { draft, on_ticket, open_game, saved_diary, text_of }
 import ./rules/grid { offices }
 
 with test_tabs
@@ -74,6 +74,21 @@ test "an arrow goes on from the room that's pointed at, and not the one that's p
   tab.hover("Room 301")
   tab.press("right")
   expect tab.is_focused("Room 302") and tab.count(css("#room-302.drafted")) == 1
+}
+
+test "an arrow from a pointed-at room into the penciled one leaves its tile as it lies" {
+  tab = open_with_hairpin()
+  is_rotated = each(false, true)
+  if is_rotated { tab.press("r") }
+  tab.hover("Room 102")
+  tab.press("right")
+  expect tab.is_focused("Room 103") and tab.count(css("#room-103.drafted")) == 1
+  expect on_ticket(tab, "coming")
+    == if is_rotated {
+      "pickle on tomato on cheese on toast"
+    } else {
+      "toast on cheese on tomato on pickle"
+    }
 }
 
 // Where you are, by the numbers on the doors. A room that's under the pointer stops being pointed

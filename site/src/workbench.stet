@@ -41,6 +41,19 @@ pub fn press(pressed: Room) {
   pencil(pressed, if @penciled == pressed and @turns is some(turns) { turns + 1 } else { 0 })
 }
 
+// Coming to a room by an arrow pencils it in, and never rotates its tile.
+pub fn enter(entered: Room) {
+  claim if old game.is_your_turn {
+    @room == entered
+  } else {
+    (@penciled, @hovered, @turns) == old (@penciled, @hovered, @turns)
+  }
+
+  claim if old @penciled == entered { (@turns else 0) == old (@turns else 0) }
+
+  pencil(entered, if @penciled == entered { @turns else 0 } else { 0 })
+}
+
 pub fn rotate() { pencil(@room else return, @shown_turns + 1) }
 
 fn pencil(chosen: Room, quarter_turns: Size) {
