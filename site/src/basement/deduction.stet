@@ -66,12 +66,29 @@ pub fn Hunch.chance_of(self, order: Stack) -> F64 { @chance_that(other => other 
 
 pub fn percent(chance: F64) -> Int { (chance * 100.0).round().to_int_clamped(0, 100) }
 
-// The chance as it's shown. Only what can't be is 0%, and only what must be is 100%.
-pub fn Hunch.figure_that(self, is_true_of: fn(Stack) -> Bool) -> Text {
-  chance = @chance_that(is_true_of)
-  match percent(chance) {
-    0 if chance > 0.0 => "<1%"
-    100 if @chance_that(order => not is_true_of(order)) > 0.0 => ">99%"
-    rounded => "{rounded}%"
+// A chance as it's shown. "<1%" is half a percent and ">99%" is 99 and a half, so that figures
+// compare as they read.
+pub data Figure { half_percents: Int }
+pub Figure is Ordered
+
+pub Figure is Shown {
+  fn text(self) -> Text {
+    match @half_percents {
+      1 => "<1%"
+      199 => ">99%"
+      else => "{@half_percents / 2}%"
+    }
   }
+}
+
+// Only what can't be is 0%, and only what must be is 100%.
+pub fn Hunch.figure_that(self, is_true_of: fn(Stack) -> Bool) -> Figure {
+  chance = @chance_that(is_true_of)
+  half_percents = match percent(chance) {
+    0 if chance > 0.0 => 1
+    100 if @chance_that(order => not is_true_of(order)) > 0.0 => 199
+    rounded => 2 * rounded
+  }
+
+  Figure { half_percents }
 }

@@ -30,3 +30,16 @@ test "a move rules out what it found and made, and favors orders like what it ma
 test "a polite player may have passed up their own order" {
   expect likelihood(flip_turn(), twisted, is_polite: true) == 0.5
 }
+
+test "figures compare as they're shown" {
+  figures = [0.0, 0.001, 0.004, 0.006, 0.014, 0.986, 0.994, 0.996, 1.0].map(chance => {
+    hunch = Hunch { chances: [chance, 1.0 - chance] + List.filled(menu.size - 2, 0.0) }
+    hunch.figure_that(order => order == menu[0])
+  })
+
+  expect figures.map(figure => "{figure}").join(" ") == "0% <1% <1% 1% 1% 99% 99% >99% 100%"
+  for next in 1..figures.size {
+    (lower, higher) = (figures[next - 1], figures[next])
+    expect if "{lower}" == "{higher}" { lower == higher } else { lower < higher }
+  }
+}

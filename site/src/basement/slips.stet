@@ -2,7 +2,7 @@
 import ../rules/round { Round, Turn }
 import ../rules/sandwich { Filling, Stack, describe, menu }
 import ../rules/tiles { Kind }
-import ./deduction { Hunch, deduce, percent }
+import ./deduction { Figure, Hunch, deduce, percent }
 
 // `certainty` is the chance that the basement gives to what the slip says of your order.
 pub data Deduction { remark: Text, guess: Text, certainty: Text }
@@ -35,7 +35,7 @@ fn deductions_from(your_turns: [Turn], round_number: Int = 1) -> List<Deduction>
     }
 
     (guess, certainty) = venture(edit standing, mistakes, hunch)
-    sent.push(Deduction { remark, guess, certainty })
+    sent.push(Deduction { remark, guess, certainty: certainty.text() })
   }
 
   sent
@@ -52,7 +52,7 @@ fn retract(edit standing: List<Guess>, hunch: Hunch) -> List<Guess> {
 }
 
 // Names the whole order once that's likelier than not, and until then one more layer of it.
-fn venture(edit standing: List<Guess>, mistakes: [Guess], hunch: Hunch) -> (Text, Text) {
+fn venture(edit standing: List<Guess>, mistakes: [Guess], hunch: Hunch) -> (Text, Figure) {
   if menu.first_where(order => hunch.chance_of(order) > 0.5) is some(order) {
     return ("It's {describe(order)}, isn't it.", hunch.figure_that(other => other == order))
   }
