@@ -7,6 +7,18 @@ import ../rules/tiles { Kind, Tile }
 
 pub type Tool = lay(Kind) | wrench
 
+pub fn Tool.place_in_tray(self) -> Int {
+  match self {
+    :lay(kind) => Int(kind)
+    :wrench => Kind.all.size
+  }
+}
+
+// A move that rotates a tile counts as the wrench's, though that tile's own tool can make it too.
+pub fn tool_for(position: Position, move: Move) -> Tool {
+  if position.is_rotation(move) { :wrench } else { :lay(move.tile.kind()) }
+}
+
 // A move that's being thought about. The blower is only tried if nobody objects to it.
 pub type Draft = nothing_to_rotate | objected(Objection) | tried(Move, Lap)
 

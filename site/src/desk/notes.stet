@@ -4,7 +4,7 @@ import ../game
 import ../rules/sandwich { Stack, menu }
 import ../scene/fillings { StackPicture }
 import ../workbench
-import ./suspicions { dangers, suspect }
+import ./suspicions { dangers, risk_from, suspect }
 
 live hunch = suspect(game.round, game.manner)
 
@@ -42,7 +42,7 @@ pub view Notes() {
     </ol>
     <p class="risk">
       if workbench.delivery is not none {
-        <strong>"{@hunch.figure_that(order => @exposed.has(order))} risk"</strong>
+        <strong>"{risk_from(@exposed, @hunch)} risk"</strong>
         " that this move hands it lunch"
         if menu.any(is_ringed) { ". The ringed ones would do it." } else { "." }
       } else {

@@ -1,5 +1,5 @@
 // What you could work out about the basement's order, in the way that it works out yours.
-import ../basement/deduction { Hunch, deduce }
+import ../basement/deduction { Figure, Hunch, deduce }
 import ../basement/opponent { Manner, reply }
 import ../rules/position { Move }
 import ../rules/round { Round, Turn }
@@ -108,6 +108,11 @@ pub fn dangers(round: Round, move: Move, manner: Manner) -> List<Stack> {
   has_a_choice = replies.any(stack => stack != replies[0])
   if manner.is_polite_at(next) and has_a_choice { return [next.sandwich] }
   replies + [next.sandwich]
+}
+
+// The risk of a move that has these dangers.
+pub fn risk_from(exposed: [Stack], hunch: Hunch) -> Figure {
+  hunch.figure_that(order => exposed.has(order))
 }
 
 // Its reply never serves an order that wasn't ringed.
