@@ -43,6 +43,7 @@ h1 small { font-size: 0.62em; font-style: italic; font-weight: normal; color: va
   .ticket-place { order: 2 }
   .scene-place { order: 3 }
   .tray-place { order: 4 }
-  .notes-place { order: 5 }
-  .switches-place { order: 6; grid-area: auto; justify-self: center }
+  .bell-place { order: 5 }
+  .notes-place { order: 6 }
+  .switches-place { order: 7; grid-area: auto; justify-self: center }
 }

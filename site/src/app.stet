@@ -2,6 +2,7 @@ import widgets/tooltips { Tooltips }
 import ./desk/handbook { Invitation }
 import ./desk/notes { Notes }
 import ./desk/outcome { Outcome, Score }
+import ./desk/porter { Bell }
 import ./desk/spike { Spike }
 import ./desk/switches { Switches }
 import ./desk/ticket { Ticket }
@@ -39,6 +40,7 @@ view Page() {
       <div class="score-place"><Score/></div>
       <div class="ticket-place"><Ticket/></div>
       <div class="tray-place"><Tray/></div>
+      <div class="bell-place"><Bell/></div>
     </div>
     <div class="scene-place"><Scene/></div>
     <div class="their-side">

@@ -1,7 +1,7 @@
 // The night that's being played, and the laps that follow each move.
 import storage
 import ./basement/opponent { manner_in, reply }
-import ./rules/diary { Diary }
+import ./rules/diary { Diary, calls_in }
 import ./rules/lap { Lap }
 import ./rules/night { Night }
 import ./rules/position { Move }
@@ -27,6 +27,12 @@ pub live verdict = @round.verdict()
 pub live is_your_turn = @flight is none and @verdict is none and @position.mover() == :you
 pub live is_basement_thinking = @flight is none and @verdict is none and not @is_your_turn
 pub live last_stop = last_stop_in(@latest)
+
+// The calls are kept in the save alone, so no tab has a count of its own that could fall behind.
+live calls = calls_in(@diary.value, @night)
+pub live calls_left = @calls.left(@night)
+pub live can_ring = @is_your_turn and @calls.can_ring(@night)
+pub live has_rung = @is_your_turn and @calls.has_rung(@night)
 
 // A winning sandwich goes no further than its desk.
 fn last_stop_in(tonight: Night) -> Point {
@@ -72,6 +78,19 @@ fn launch(edit tonight: Night, move: Move) -> Flight? {
 
 pub fn land() { @flight = none }
 
+pub fn ring() {
+  // Another tab may have moved or rung since this one last heard.
+  @diary.read_again()
+  if not @can_ring { return }
+
+  tonight = copy @latest
+  @diary.change((edit saved) => {
+    var newest = calls_in(saved, tonight)
+    newest.ring(tonight)
+    saved = Diary.of_night(tonight, calls: newest)
+  })
+}
+
 pub fn accept_invitation() {
   @is_first_visit = false
   save()
@@ -90,7 +109,10 @@ pub fn start_new_night() {
 
 fn fresh_night() -> Night { Night(u32(Random.below(1 << 32))) }
 
-fn save() { @diary.set(Diary.of_night(@latest)) }
+fn save() {
+  tonight = copy @latest
+  @diary.change((edit saved) => saved = Diary.of_night(tonight, calls: calls_in(saved, tonight)))
+}
 
 // A tab that fell behind would save an old night over the one that another tab is playing.
 fn catch_up() {

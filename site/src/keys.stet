@@ -5,7 +5,7 @@ import ./game
 import ./rules/grid { Heading, Room, inlet, offices }
 import ./workbench
 
-pub type Request = pick(Tool) | step(Heading) | rotate | send | erase | skip
+pub type Request = pick(Tool) | step(Heading) | rotate | send | erase | skip | ring
 
 pub const commands: List<Command<Request>> = [
   Command { id: :pick(:lay(:hairpin)), label: "Hairpin", keys: "1" },
@@ -22,6 +22,7 @@ pub const commands: List<Command<Request>> = [
   Command { id: :rotate, label: "Rotate", keys: "r" },
   Command { id: :send, label: "Send it", keys: "s" },
   Command { id: :skip, label: "Skip the lap", keys: "f" },
+  Command { id: :ring, label: "Ring the porter", keys: "p" },
   Command { id: :erase, label: "Put the tile back", keys: "escape" },
 ]
 
@@ -36,6 +37,7 @@ pub fn press(event: KeyEvent) {
     :send => workbench.send()
     :erase => workbench.erase()
     :skip => game.land()
+    :ring => game.ring()
   }
 }
 

@@ -1,18 +1,31 @@
 // What's saved of a night. It's restored by playing its moves again, so a save that has been
 // damaged can't get round the rules.
 import json { Json }
+import ./calls { Calls }
 import ./night { Night }
 import ./position { Move, Player }
 
-pub data Diary { seed: u32, earlier_winners: List<Player> = [], moves: List<Move> = [] }
+pub data Diary {
+  seed: u32,
+  earlier_winners: List<Player> = [],
+  moves: List<Move> = [],
+  calls: Calls = Calls(),
+}
+
 pub Diary is Json
 
-pub fn Diary.of_night(night: Night) -> Diary {
+pub fn Diary.of_night(night: Night, calls: Calls = Calls()) -> Diary {
   Diary {
     seed: night.seed,
     earlier_winners: night.earlier_winners,
     moves: night.round.turns.map(turn => turn.move),
+    calls,
   }
+}
+
+// The calls that this save has for the night. It has none if it's another night's.
+pub fn calls_in(saved: Diary?, night: Night) -> Calls {
+  if saved is some(diary) and diary.seed == night.seed { diary.calls } else { Calls() }
 }
 
 // It's none if no night could have gone this way.
@@ -22,9 +35,9 @@ pub fn Diary.replay(self) -> Night? {
   night
 }
 
-// Whether all that it adds to this night is the basement's next move.
+// Whether the only move that it adds to this night is the basement's next.
 pub fn Diary.is_only_the_reply_to(self, night: Night) -> Bool {
   night.round.position.mover() == :basement
     and not @moves.is_empty()
-    and Diary { ..self, moves: @moves[..@moves.size - 1] } == Diary.of_night(night)
+    and Diary { ..self, moves: @moves[..@moves.size - 1] } == Diary.of_night(night, calls: @calls)
 }

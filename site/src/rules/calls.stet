@@ -1,0 +1,40 @@
+// Your calls to the night porter. They aren't part of the Night, so the basement can't hear them.
+import json { Json }
+import ./night { Night }
+
+const calls_per_round = 2
+
+// The turn on which you rang.
+pub data Call { round_number: Int, laps: Int }
+
+// One night's calls. Those of earlier rounds are kept, so that none is ever handed back.
+pub type Calls { pub readonly made: List<Call> = [] }
+  // You never get more than two calls in a round.
+  // allow(slow-guard): a night has at most ten calls.
+  claim every call in @made { @made.count(it => it.round_number == call.round_number) <= 2 }
+
+pub Calls is Json
+
+pub fn Calls.new() -> Calls { Calls {} }
+
+fn call_now(night: Night) -> Call {
+  Call { round_number: night.round_number(), laps: night.round.position.laps }
+}
+
+pub fn Calls.left(self, night: Night) -> Int {
+  calls_per_round - @made.count(call => call.round_number == night.round_number())
+}
+
+pub fn Calls.has_rung(self, night: Night) -> Bool { @made.has(call_now(night)) }
+
+pub fn Calls.can_ring(self, night: Night) -> Bool {
+  night.round.verdict() is none
+    and night.round.position.mover() == :you
+    and @left(night) > 0
+    and not @has_rung(night)
+}
+
+// Does nothing if you can't ring.
+pub fn Calls.ring(edit self, night: Night) {
+  if @can_ring(night) { @made.push(call_now(night)) }
+}
