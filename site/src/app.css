@@ -18,6 +18,9 @@ main {
 }
 .spike-place { flex: 1; min-height: 0 }
 
+/* The porter's list takes its room from the slips. */
+.porter-place { display: grid; grid-template-rows: minmax(0, 1fr); min-height: 0 }
+
 h1 {
   margin: 0;
   font: bold 1.45rem / 2.25rem var(--font-heading);
@@ -31,7 +34,8 @@ h1 small { font-size: 0.62em; font-style: italic; font-weight: normal; color: va
   main { grid-template-columns: 19rem minmax(0, 42rem) }
   .their-side { display: grid; grid-column: 1 / -1; grid-template-columns: 1fr 21rem; height: auto }
   .spike-place { height: 19rem }
-  .switches-place { grid-area: 2 / 1 / auto / -1 }
+  .porter-place { order: -1; grid-column: 1 / -1 }
+  .switches-place { order: 1; grid-column: 1 / -1 }
 }
 
 /* On a phone, all that a move needs is together, under the newest slip. */
@@ -44,6 +48,7 @@ h1 small { font-size: 0.62em; font-style: italic; font-weight: normal; color: va
   .scene-place { order: 3 }
   .tray-place { order: 4 }
   .bell-place { order: 5 }
-  .notes-place { order: 6 }
-  .switches-place { order: 7; grid-area: auto; justify-self: center }
+  .porter-place { order: 6 }
+  .notes-place { order: 7 }
+  .switches-place { order: 8; justify-self: center }
 }

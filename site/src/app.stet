@@ -2,7 +2,7 @@ import widgets/tooltips { Tooltips }
 import ./desk/handbook { Invitation }
 import ./desk/notes { Notes }
 import ./desk/outcome { Outcome, Score }
-import ./desk/porter { Bell }
+import ./desk/porter { Bell, Porter }
 import ./desk/spike { Spike }
 import ./desk/switches { Switches }
 import ./desk/ticket { Ticket }
@@ -46,6 +46,7 @@ view Page() {
     <div class="their-side">
       <div class="switches-place"><Switches/></div>
       <div class="spike-place"><Spike/></div>
+      if game.has_rung { <div class="porter-place"><Porter/></div> }
       <div class="notes-place"><Notes/></div>
     </div>
     if game.verdict is some(verdict) { <Outcome verdict={verdict}/> }

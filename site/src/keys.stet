@@ -1,6 +1,7 @@
 // The keyboard.
 import widgets/shortcuts { Command }
 import ./desk/drafts { Tool }
+import ./desk/porter
 import ./game
 import ./rules/grid { Heading, Room, inlet, offices }
 import ./workbench
@@ -37,7 +38,7 @@ pub fn press(event: KeyEvent) {
     :send => workbench.send()
     :erase => workbench.erase()
     :skip => game.land()
-    :ring => game.ring()
+    :ring => porter.ring()
   }
 }
 

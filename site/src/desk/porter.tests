@@ -1,14 +1,37 @@
 import json
-import test_tabs { BrowserTab, css, wait }
-import ../helpers { draft, on_ticket, open_game, play_moves, saved_diary, text_of }
+import test_tabs { BrowserTab, becomes_true, css, open_tab, wait }
+import ../helpers {
+  draft, on_ticket, open_game, open_night, play_moves, saved_diary, send_and_skip, text_of,
+}
+import ../rules/helpers as rules { move }
+import ../rules/night { Night }
 
+// A list takes the simulated browser several seconds to work out, hence the time limits.
 with test_tabs
 
 const bell = "Ring the porter"
 
 fn calls_left(tab: BrowserTab) -> Text { text_of(tab, "#calls-left") }
 
+fn second_tab() -> BrowserTab { open_tab("/", browser: "yours") }
+
+fn entry(place: Int) -> Text { css(".porter li:nth-child({place}) button") }
+
+// Waits for the list, and gives each entry as a screen reader would say it.
+fn list_in(tab: BrowserTab) -> List<Text> {
+  expect becomes_true(2s, () => tab.count(css(".porter li")) > 0)
+  List.filled_by(tab.count(css(".porter li")), index => tab.name_of(entry(index + 1)))
+}
+
+fn ring_in(tab: BrowserTab) -> List<Text> {
+  tab.click(bell)
+  list_in(tab)
+}
+
+fn has_list(tab: BrowserTab) -> Bool { tab.count(css(".porter")) > 0 }
+
 test "ringing spends one call, leaves the draft alone, and does nothing the second time" {
+  set_time_limit(180s)
   tab = open_game()
   draft(tab, "Hairpin", 103)
   tab.press("r")
@@ -40,6 +63,7 @@ test "you can't ring during either lap, while the basement thinks, or after the 
 }
 
 test "a new round, or a new night, starts with two calls however many were left" {
+  set_time_limit(180s)
   tab = open_game()
   if each(true, false) { tab.click(bell) }
   if each(true, false) {
@@ -65,6 +89,7 @@ fn save_with_no_calls_left() -> Text {
 }
 
 test "a tab that hasn't heard of your calls can't ring, or undo the moves that it missed" {
+  set_time_limit(180s)
   tab = open_game()
   save = save_with_no_calls_left()
   tab.store(:local, "night", save, is_heard: false)
@@ -75,6 +100,7 @@ test "a tab that hasn't heard of your calls can't ring, or undo the moves that i
 }
 
 test "a tab that hasn't heard of your calls doesn't hand them back when it moves" {
+  set_time_limit(180s)
   tab = open_game()
   draft(tab, "Hairpin", 103)
   tab.store(:local, "night", save_with_no_calls_left(), is_heard: false)
@@ -85,6 +111,7 @@ test "a tab that hasn't heard of your calls doesn't hand them back when it moves
 }
 
 test "calls are still counted when the browser has no room to save them" {
+  set_time_limit(180s)
   tab = open_game()
   tab.set_storage_full(true)
   tab.click(bell)
@@ -93,4 +120,106 @@ test "calls are still counted when the browser has no room to save them" {
   tab.click(bell)
   expect calls_left(tab) == "0 calls left"
   expect text_of(tab, ".tallies li").starts_with("Lap 3/12")
+}
+
+test "ringing brings up the list of what you can make" {
+  set_time_limit(180s)
+  tab = open_game()
+  expect not has_list(tab)
+  list = ring_in(tab)
+  expect list.size == 10 and list.all(it => it.ends_with(" 0% risk"))
+  expect [list[0], list[1], list[9]] == [
+    "toast on pickle on tomato on cheese 2 crumbs 0% risk",
+    "tomato on cheese on pickle on toast 1 crumb 0% risk",
+    "cheese on pickle on toast on tomato 0 crumbs 0% risk",
+  ]
+  expect tab.count(css(".porter .mark")) == 0
+  tab.press("p")
+  expect calls_left(tab) == "1 call left" and list_in(tab) == list
+}
+
+test "the list outlasts a reload, is in every tab until you move, and the basement never knows" {
+  set_time_limit(180s)
+  tab = open_game()
+  list = ring_in(tab)
+  tab.reload()
+  other = second_tab()
+  expect [tab, other].all(it => list_in(it) == list and calls_left(it) == "1 call left")
+
+  draft(tab, "Hairpin", 103)
+  expect on_ticket(tab, "coming") == "toast on cheese on tomato on pickle" and has_list(tab)
+  tab.click("Send it")
+  tab.press("p")
+  expect [tab, other].all(it => not has_list(it) and calls_left(it) == "1 call left")
+  other.close()
+  tab.click("Skip the lap")
+  wait(1600ms)
+  expect text_of(tab, ".report") == "The basement laid the twist in room 104. The blower sighs."
+  tab.click("Skip the lap")
+  expect not has_list(tab)
+
+  unrung = open_game(browser: "another")
+  play_moves(unrung, [("Hairpin", 103)])
+  expect text_of(tab, ".slip") == text_of(unrung, ".slip") and tab.count(css(".slip")) == 2
+}
+
+test "your order heads the list, and is marked" {
+  set_time_limit(180s)
+  (tab, other) = (open_game(), second_tab())
+  _ = ring_in(tab)
+  play_moves(tab, [("Hairpin", 103)])
+  list = ring_in(tab)
+  expect list.size == 15
+    and list[..4] == [
+      "Your order toast on tomato on pickle on cheese 4 crumbs 0% risk",
+      "toast on pickle on tomato on cheese 2 crumbs 0% risk",
+      "tomato on toast on pickle on cheese 2 crumbs 2% risk",
+      "toast on tomato on cheese on pickle 2 crumbs 17% risk",
+    ]
+  expect tab.count(css(".porter .mark")) == 1
+  expect list_in(other) == list and [tab, other].all(it => calls_left(it) == "0 calls left")
+}
+
+test "a tab that goes straight from one call to the next never shows the earlier list" {
+  set_time_limit(180s)
+  tab = open_game()
+  expect ring_in(tab).size == 10
+  tab.store(:local, "night", save_with_no_calls_left())
+  expect tab.count(css(".porter li")) != 10 and list_in(tab).size == 15
+}
+
+// These tubes can make 23 of the 24 sandwiches, which fill as many rows as all 24 would.
+fn night_with_the_longest_list() -> Night {
+  var night = Night(95)
+  for next in [
+    move(203, :fork(:down)), move(304, :twist(:level)), move(104, :twist(:level)),
+    move(203, :fork(:up)),
+  ] {
+    expect night.round.play(next) is not none
+  }
+
+  night
+}
+
+test "the longest list is all in sight on a laptop and covers nothing, and fits a phone" {
+  set_time_limit(180s)
+  tab = open_night(night_with_the_longest_list())
+  tab.resize(1366, 768)
+  expect ring_in(tab).size == 23
+  porter = tab.bounding_box(css(".porter"))
+  for target in [css(".ticket"), css(".rooms"), "Send it", css(".notes"), entry(23)] {
+    box = tab.bounding_box(target)
+    expect box.overlaps(porter) == (target == entry(23))
+    expect box.y >= 0.0 and box.y + box.height <= 768.0
+  }
+
+  last = tab.bounding_box(entry(23))
+  expect last.y + last.height < porter.y + porter.height
+
+  for width in [1366, 800, 390, 340] {
+    tab.resize(width, 768)
+    for target in [css("html"), css(".porter ol")] + List.filled_by(23, index => entry(index + 1)) {
+      expect not tab.overflows_horizontally(target)
+    }
+  }
 }
