@@ -1,7 +1,8 @@
 // The move that you're thinking about.
-import ./desk/drafts { Tool, draft_for }
+import ./desk/drafts { Tool, draft_for, tool_for, turns_for }
 import ./game
 import ./rules/grid { Room }
+import ./rules/position { Move, Position }
 
 pub var tool = Tool.lay(:hairpin)
 pub var penciled: Room? = none
@@ -9,6 +10,12 @@ var hovered: Room? = none
 
 // How often the penciled tile has been rotated. It's none until a room is pressed with this tool.
 var turns: Size? = none
+
+// The porter's move, until you change it. It keeps its position, since another tab may move on.
+data Suggestion { move: Move, position: Position }
+
+var suggestion: Suggestion? = none
+pub live suggested = if @suggestion is some(it) and it.position == game.position { it.move } else { none }
 
 pub live room = if game.is_your_turn {
   if @hovered is not none { @hovered } else { @penciled }
@@ -25,6 +32,7 @@ pub live delivery = if @draft is some(:tried(_, lap)) { lap.delivery() } else { 
 pub fn pick(chosen: Tool) {
   @tool = chosen
   @turns = none
+  forget_a_changed_suggestion()
 }
 
 pub fn hover(over: Room?) { @hovered = over }
@@ -61,9 +69,24 @@ fn pencil(chosen: Room, quarter_turns: Size) {
   @penciled = chosen
   @turns = quarter_turns
   @hovered = none
+  forget_a_changed_suggestion()
+}
+
+// Selects the move's tool, and pencils it in.
+pub fn suggest(move: Move) {
+  @tool = tool_for(game.position, move)
+  pencil(move.room, turns_for(game.position, move))
+  @suggestion = Suggestion { move, position: game.position }
+}
+
+fn forget_a_changed_suggestion() {
+  move = copy @suggested else return
+  in_pencil = @penciled.map(it => draft_for(game.position, @tool, it, @turns else 0))
+  if not (in_pencil is some(:tried(now, _)) and now == move) { @suggestion = none }
 }
 
 pub fn erase() {
+  @suggestion = none
   @penciled = none
   @hovered = none
 }

@@ -15,6 +15,15 @@ pub data Entry { made: Stack, crumbs: Int, tips: List<Tip> } where tips.size >= 
 
 pub fn Entry.risk(self) -> Figure { @tips[0].risk }
 
+// Which of its tips this is, counting from 0.
+pub fn Entry.place_of(self, move: Move?) -> Size? { @tips.find_where(tip => tip.move == move) }
+
+// The tip after this one, or the safest if this isn't one of its own.
+pub fn Entry.tip_after(self, move: Move?) -> Tip {
+  place = @place_of(move) else return @tips[0]
+  @tips[(place + 1) % @tips.size]
+}
+
 // This tries every reply to every move, which can take a second.
 pub fn advise(round: Round, manner: Manner) -> List<Entry> {
   tips = every_tip(round, manner)

@@ -28,15 +28,26 @@ pub fn draft_for(position: Position, tool: Tool, room: Room, turns: Size) -> Dra
     move.room == room and position.objection(move) is none and lap == position.preview(move)
   }
 
-  first = match tool {
-    :lay(kind) => best_fit(position, kind, room)
-    :wrench => position.board.at(room) else return :nothing_to_rotate
-  }
-
-  tiles = first.rotations().filter(tile => position.board.at(room) != tile)
+  tiles = tiles_for(position, tool, room) else return :nothing_to_rotate
   move = Move { room, tile: tiles[turns % tiles.size] }
   if position.objection(move) is some(objection) { return :objected(objection) }
   :tried(move, position.preview(move))
+}
+
+// The quarter turns with which its tool drafts this move.
+pub fn turns_for(position: Position, move: Move) -> Size {
+  tiles_for(position, tool_for(position, move), move.room)?.find(move.tile)
+    else panic("a move changes its room")
+}
+
+// The tiles that the tool goes round in this room.
+fn tiles_for(position: Position, tool: Tool, room: Room) -> List<Tile>? {
+  first = match tool {
+    :lay(kind) => best_fit(position, kind, room)
+    :wrench => try position.board.at(room)
+  }
+
+  first.rotations().filter(tile => position.board.at(room) != tile)
 }
 
 // A new tile starts out turned so that every piece gets home, and if possible so that it matters.

@@ -40,6 +40,15 @@ test "the wrench goes round the other ways that a tile can lie, and needs a tile
   expect drafted(forked, :wrench, 101) == "There's no tile there to rotate."
 }
 
+test "every legal move can be drafted, by its tool and its turns" {
+  position = position_of(each(forked, "/h/.. 7D..7 .v../ .7.7.", "..7t7 /..D/ 7..v. ./h/."))
+  for choice in position.choices() {
+    move = choice.move
+    expect draft_for(position, tool_for(position, move), move.room, turns_for(position, move))
+      == :tried(move, position.preview(move))
+  }
+}
+
 // What has become of the piece, going by where it is and where its layers have been.
 fn fate_of(mishap: Mishap, lap: Lap, board: Board) -> Text {
   piece = mishap.piece

@@ -79,18 +79,19 @@ li { display: grid; margin: 0 }
 .crumbs { align-self: end; font-weight: 600 }
 
 .yours { background: #f7d9b8; box-shadow: inset 0 0 0 2px #27701f }
-.mark {
+.picked { z-index: 1; background: #fff; box-shadow: 0 0 0 2px var(--cheese) }
+
+.mark, .place {
   position: absolute;
-  top: -0.5rem;
   right: 0.1rem;
   padding: 0 0.25rem;
   border-radius: 3px;
-  background: #27701f;
-  color: #fff;
   font-size: 0.68rem;
   font-weight: 600;
   line-height: 0.8rem;
 }
+.mark { top: -0.5rem; background: #27701f; color: #fff }
+.place { bottom: -0.55rem; background: var(--cheese) }
 
 @media (width < 1080px) {
   ol { grid-template-columns: repeat(auto-fill, minmax(6.2rem, 1fr)) }

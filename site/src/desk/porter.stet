@@ -4,6 +4,7 @@ import worker
 import ../game
 import ../rules/round { Round }
 import ../scene/fillings { StackPicture }
+import ../workbench
 import ./advice { Entry, advise }
 
 data Answer { round: Round, entries: List<Entry> }
@@ -28,6 +29,8 @@ pub fn ring() {
   game.ring()
   Window.focus("porter")
 }
+
+fn pick(entry: Entry) { workbench.suggest(entry.tip_after(workbench.suggested).move) }
 
 fn remark() -> Str {
   listed = @entries else return "Keep your hair on. I'm just trying the pipes."
@@ -70,12 +73,21 @@ pub view Porter() {
 
 view Tag(entry: Entry) {
   is_yours = entry.made == game.round.your_order
+  place = entry.place_of(workbench.suggested)
 
-  <button class="plain tag" class.yours={is_yours}>
+  <button
+    class="plain tag"
+    class.yours={is_yours}
+    class.picked={place is not none}
+    on.click={pick(entry)}
+  >
     if is_yours { <span class="mark">"Your order"</span> }
     <StackPicture stack={entry.made}/>
     <span class="crumbs">{entry.crumbs.with_noun("crumb", "crumbs")}</span>
     <span class="odds">"{entry.risk()} risk"</span>
+    if place is some(index) {
+      <span class="place">"{index + 1} of {entry.tips.size}"</span>
+    }
   </button>
 }
 

@@ -223,3 +223,154 @@ test "the longest list is all in sight on a laptop and covers nothing, and fits 
     }
   }
 }
+
+// Picks an entry, and says what's drafted and where the entry says that you are.
+fn pick_in(tab: BrowserTab, place: Int) -> Text {
+  tab.click(entry(place))
+  expect tab.count(css(".porter li:nth-child({place}) .place")) == 1
+  "{text_of(tab, ".report").cut('.').0}, {text_of(tab, ".place")}"
+}
+
+fn lap_of(tab: BrowserTab) -> Text { tab.texts(css(".tallies li"))[0] }
+
+test "picking an entry again and again goes round its rooms, and sends nothing" {
+  set_time_limit(180s)
+  tab = open_game()
+  tab.click("Fork")
+  _ = ring_in(tab)
+  for (room, place) in [(301, 1), (302, 2), (401, 3), (403, 4), (301, 1)] {
+    expect pick_in(tab, 1) == "Lay the hairpin in room {room}, {place} of 4"
+    expect on_ticket(tab, "coming") == "toast on pickle on tomato on cheese"
+    expect tab.attribute("Hairpin", "aria-pressed") == "true"
+    expect tab.attribute("Room {room}", "aria-pressed") == "true"
+  }
+
+  expect lap_of(tab) == "Lap 1/12" and saved_diary(tab).moves.is_empty()
+}
+
+test "an entry starts again once its move has been changed, and not before" {
+  set_time_limit(180s)
+  tab = open_game()
+  _ = ring_in(tab)
+  for change in ["rotate", "put back", "tool", "room", "entry", "by hand"] {
+    expect pick_in(tab, 1) == "Lay the hairpin in room 301, 1 of 4"
+
+    // None of these changes the penciled move.
+    tab.hover("Room 302")
+    tab.press("left")
+    tab.hover("Room 105")
+    expect pick_in(tab, 1) == "Lay the hairpin in room 302, 2 of 4"
+
+    match change {
+      "rotate" => tab.click("Rotate")
+      "put back" => tab.press("escape")
+      "tool" => tab.click("Twist")
+      "room" => tab.click("Room 401")
+      "entry" => tab.click(entry(2))
+      else => {
+        tab.press("escape")
+        draft(tab, "Hairpin", 301)
+        expect on_ticket(tab, "coming") == "toast on pickle on tomato on cheese"
+      }
+    }
+
+    expect tab.count(css(".porter li:nth-child(1) .place")) == 0
+  }
+
+  expect pick_in(tab, 1) == "Lay the hairpin in room 301, 1 of 4"
+}
+
+fn ring_twice() -> BrowserTab {
+  tab = open_game()
+  _ = ring_in(tab)
+  play_moves(tab, [("Hairpin", 103)])
+  _ = ring_in(tab)
+  tab
+}
+
+test "picking your order and sending it takes the round" {
+  set_time_limit(180s)
+  tab = ring_twice()
+  expect pick_in(tab, 1) == "Lay the hairpin in room 101, 1 of 15"
+  expect text_of(tab, ".appraisal") == "That's your order!"
+  send_and_skip(tab)
+  expect tab.count(css(".score-place .you .won")) == 1 and not has_list(tab)
+  tab.click(css("dialog button"))
+  expect calls_left(tab) == "2 calls left" and not has_list(tab)
+}
+
+test "there's no third call, after a reload or in another tab" {
+  set_time_limit(180s)
+  tab = ring_twice()
+  expect pick_in(tab, 2) == "Lay the fork in room 103, 1 of 1"
+  expect pick_in(tab, 2) == "Lay the fork in room 103, 1 of 1"
+  send_and_skip(tab)
+  expect tab.attribute("Room 205", "aria-description")?.starts_with("fork") == true
+
+  other = second_tab()
+  for is_reloaded in [false, true] {
+    for it in [tab, other] {
+      if is_reloaded { it.reload() }
+      it.press("p")
+      expect lap_of(it) == "Lap 5/12" and it.is_disabled(bell) and not has_list(it)
+      expect calls_left(it) == "0 calls left"
+    }
+  }
+}
+
+// As the page wrote it before there was a porter.
+const old_save = """
+  \{"seed":1,"earlier_winners":[],"moves":[
+  \{"room":\{"column":3,"row":3},"tile":\{"hairpin":"level"}},
+  \{"room":\{"column":4,"row":3},"tile":\{"twist":"level"}},
+  \{"room":\{"column":3,"row":3},"tile":\{"fork":"down"}},
+  \{"room":\{"column":5,"row":2},"tile":\{"fork":"right"}}]}
+  """
+
+test "an older save has two calls, and the porter will rotate a tile in the dark" {
+  set_time_limit(180s)
+  tab = open_game(save: old_save)
+  expect calls_left(tab) == "2 calls left" and lap_of(tab) == "Lap 5/12"
+  list = ring_in(tab)
+  expect list.size == 12
+    and [list[0], list[1], list[3]] == [
+      "cheese on tomato on toast on pickle 1 crumb 83% risk",
+      "pickle on toast on tomato on cheese 1 crumb 83% risk",
+      "tomato on cheese on pickle on toast 0 crumbs 0% risk",
+    ]
+
+  expect pick_in(tab, 4) == "Rotate the bend in room 403, 1 of 4"
+  expect tab.attribute("Wrench", "aria-pressed") == "true"
+  expect pick_in(tab, 4) == "Lay the hairpin in room 301, 2 of 4"
+  expect text_of(tab, ".risk strong") == "3% risk"
+}
+
+test "each entry says what the ticket and your notes say once it's picked" {
+  set_time_limit(180s)
+  tab = open_game(save: old_save)
+  for index, promised in ring_in(tab) {
+    _ = pick_in(tab, index + 1)
+    crumbs = text_of(tab, ".appraisal")
+      .replace("No crumbs. It's been round before", "0 crumbs")
+      .replace("This lap earns ", "")
+      .replace(".", "")
+    expect promised == "{on_ticket(tab, "coming")} {crumbs} {text_of(tab, ".risk strong")}"
+  }
+}
+
+test "the list works by keys alone, and by touch" {
+  set_time_limit(180s)
+  tab = open_game()
+  tab.press("p")
+  _ = list_in(tab)
+  for key in ["tab", "enter", "space"] { tab.press(key) }
+  expect tab.is_focused(entry(1))
+  expect tab.name_of(entry(1)) == "toast on pickle on tomato on cheese 2 crumbs 0% risk 2 of 4"
+  tab.tap(entry(1))
+  expect text_of(tab, ".place") == "3 of 4"
+
+  // The keys are still heard once the list has gone from under the focus.
+  tab.press("s")
+  tab.press("f")
+  expect on_ticket(tab, "now") == "toast on pickle on tomato on cheese"
+}
