@@ -72,6 +72,7 @@ li { display: grid; margin: 0 }
   text-align: start;
   white-space: nowrap;
   touch-action: manipulation;
+  scroll-margin: 0.6rem;
 }
 .tag:hover { background: var(--paper) }
 .tag:focus-visible { z-index: 2; outline: 2px solid #fff; outline-offset: 1px }

@@ -22,6 +22,9 @@ task try_every_pipe {
   (round, manner) = (copy game.round, game.manner)
   found = await worker.run(() => advise(round, manner)) else advise(round, manner)
   @answer = Answer { round, entries: found }
+
+  // On a phone the list may have come below the edge of the screen.
+  if Window.find("#porter", "id").has(("porter", true)) { Window.scroll_into_view("porter") }
 }
 
 pub fn ring() {

@@ -224,6 +224,15 @@ test "the longest list is all in sight on a laptop and covers nothing, and fits 
   }
 }
 
+test "on a phone, ringing brings the whole list into sight" {
+  set_time_limit(180s)
+  tab = open_game()
+  tab.resize(390, 700)
+  expect ring_in(tab).size == 10
+  porter = tab.bounding_box(css(".porter"))
+  expect porter.y >= 0.0 and porter.y + porter.height < 701.0
+}
+
 // Picks an entry, and says what's drafted and where the entry says that you are.
 fn pick_in(tab: BrowserTab, place: Int) -> Text {
   tab.click(entry(place))
