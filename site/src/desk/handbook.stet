@@ -100,4 +100,12 @@ view Rules() {
     " dealt. Once it has stopped being polite it always takes a win, so a sandwich that it could"
     " have made and didn't is a “no” too. Passing one up while polite rules nothing out."
   </p>
+  <p>
+    <strong>"The porter."</strong>
+    " Twice in a round, on your turn, you may ring for Mr. Tibbs. Unused calls don't carry over. He"
+    " lists every sandwich that you could make, with its crumbs and the lowest risk of making it,"
+    " until you send a move. Pick one and he pencils in the safest way. Pick it again for the next"
+    " room where it can be made. He hasn't spoken to the basement since 1987, and doesn't know what"
+    " it wants."
+  </p>
 }

@@ -383,3 +383,11 @@ test "the list works by keys alone, and by touch" {
   tab.press("f")
   expect on_ticket(tab, "now") == "toast on pickle on tomato on cheese"
 }
+
+test "the handbook explains the porter, and his key" {
+  tab = open_game()
+  tab.click("Rules")
+  expect tab.texts(css("dialog p")).any(it => it.starts_with("The porter. Twice in a round"))
+  tab.click(css("dialog summary"))
+  expect tab.has_text(css("dialog dl"), bell)
+}
