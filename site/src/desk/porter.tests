@@ -1,8 +1,11 @@
 import json
+import random
 import test_tabs { BrowserTab, becomes_true, css, open_tab, wait }
 import ../helpers {
-  draft, on_ticket, open_game, open_night, play_moves, saved_diary, send_and_skip, text_of,
+  draft, exchange, on_ticket, open_game, open_night, play_moves, saved_diary, send_and_skip,
+  text_of,
 }
+import ../rules/diary { Diary }
 import ../rules/helpers as rules { move }
 import ../rules/night { Night }
 
@@ -382,6 +385,58 @@ test "the list works by keys alone, and by touch" {
   tab.press("s")
   tab.press("f")
   expect on_ticket(tab, "now") == "toast on pickle on tomato on cheese"
+}
+
+// Three of your turns are left, and with half the floors dark a list is quick to work out.
+fn night_on_lap_7() -> Night {
+  var night = Night(1)
+  for _ in 0..6 {
+    position = copy night.round.position
+    idle = position.choices().first_where(it => it.made == position.sandwich) else panic("no move")
+    expect night.round.play(idle.move) is not none
+  }
+
+  night
+}
+
+test "whatever is done in two tabs, he comes on just the turns that you paid for, and at most two" {
+  set_time_limit(300s)
+  var rng = random.new(each(0..4)), answered = Set<Text>()
+  tabs = [open_night(night_on_lap_7()), second_tab()]
+  for tab in tabs { tab.set_frame_rate(10) }
+
+  for _ in 0..90 {
+    tab = tabs[rng.below(2)]
+    tab.show()
+    match rng.below(9) {
+      0 => tab.hide()
+      1 => tab.reload()
+      2 | 3 => tab.press("f")
+      4 => wait(1600ms)
+      5 => for it in tabs {
+        it.show()
+        it.press("p")
+      }
+      else => if tab.is_enabled(bell) {
+        tab.click(bell)
+      } else {
+        tab.press("p")
+        draft(tab, "In-tray", rng.between(101, 105))
+        tab.press("s")
+      }
+    }
+
+    if tabs.any(it => text_of(it, ".report") == "The round is over.") { break }
+    for it in tabs {
+      if has_list(it) { answered.add(lap_of(it)) }
+    }
+
+    expect answered.size <= 2
+    expect tabs.all(it => calls_left(it).starts_with("{2 - answered.size} call"))
+  }
+
+  // So the limit was really reached, with a turn still to come.
+  expect answered.size == 2 and saved_diary(tabs[0]).moves.size >= 10
 }
 
 test "the handbook explains the porter, and his key" {
