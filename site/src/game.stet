@@ -1,4 +1,5 @@
 // The night that's being played, and the laps that follow each move.
+import json
 import storage
 import ./basement/opponent { manner_in, reply }
 import ./rules/diary { Diary, calls_in }
@@ -83,12 +84,9 @@ pub fn ring() {
   @diary.read_again()
   if not @can_ring { return }
 
-  tonight = copy @latest
-  @diary.change((edit saved) => {
-    var newest = calls_in(saved, tonight)
-    newest.ring(tonight)
-    saved = Diary.of_night(tonight, calls: newest)
-  })
+  var spent = copy @calls
+  spent.ring(@latest)
+  @diary.set(Diary.of_night(@latest, calls: spent))
 }
 
 pub fn accept_invitation() {
@@ -110,8 +108,13 @@ pub fn start_new_night() {
 fn fresh_night() -> Night { Night(u32(Random.below(1 << 32))) }
 
 fn save() {
-  tonight = copy @latest
-  @diary.change((edit saved) => saved = Diary.of_night(tonight, calls: calls_in(saved, tonight)))
+  // A call that this tab hasn't heard of is only in storage, and one that couldn't be saved is only
+  // here. Asking the slot to look would also catch up, in the middle of a move.
+  stored = json.try_decode<Diary>(Storage.get(:local, "night") else "")
+  (here, there) = (calls_in(@diary.value, @latest), calls_in(stored, @latest))
+  @diary.set(
+    Diary.of_night(@latest, calls: if there.made.size > here.made.size { there } else { here })
+  )
 }
 
 // A tab that fell behind would save an old night over the one that another tab is playing.

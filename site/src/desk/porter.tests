@@ -5,7 +5,6 @@ import ../helpers {
   draft, exchange, on_ticket, open_game, open_night, play_moves, saved_diary, send_and_skip,
   text_of,
 }
-import ../rules/diary { Diary }
 import ../rules/helpers as rules { move }
 import ../rules/night { Night }
 
@@ -105,10 +104,13 @@ test "a tab that hasn't heard of your calls can't ring, or undo the moves that i
 test "a tab that hasn't heard of your calls doesn't hand them back when it moves" {
   set_time_limit(180s)
   tab = open_game()
-  draft(tab, "Hairpin", 103)
+
+  // The first is the move that the other tab made.
+  room = each(103, 301)
+  draft(tab, "Hairpin", room)
   tab.store(:local, "night", save_with_no_calls_left(), is_heard: false)
   tab.click("Send it")
-  expect text_of(tab, ".report") == "You laid the hairpin in room 103. The blower sighs."
+  expect text_of(tab, ".report") == "You laid the hairpin in room {room}. The blower sighs."
   tab.reload()
   expect calls_left(tab) == "0 calls left"
 }
