@@ -15,7 +15,12 @@ var turns: Size? = none
 data Suggestion { move: Move, position: Position }
 
 var suggestion: Suggestion? = none
-pub live suggested = if @suggestion is some(it) and it.position == game.position { it.move } else { none }
+
+pub live suggested = if @suggestion is some(it) and it.position == game.position {
+  it.move
+} else {
+  none
+}
 
 pub live room = if game.is_your_turn {
   if @hovered is not none { @hovered } else { @penciled }
@@ -74,9 +79,21 @@ fn pencil(chosen: Room, quarter_turns: Size) {
 
 // Selects the move's tool, and pencils it in.
 pub fn suggest(move: Move) {
-  @tool = tool_for(game.position, move)
-  pencil(move.room, turns_for(game.position, move))
-  @suggestion = Suggestion { move, position: game.position }
+  // It leaves just the tool, room and turns that `turns_for` proves to draft this move.
+  spec position = old game.position
+  claim if old game.is_your_turn {
+    @tool == tool_for(position, move)
+      and @penciled == move.room
+      and @hovered is none
+      and @turns == turns_for(position, move)
+  }
+
+  claim never uses game.play
+
+  now = copy game.position
+  pencil(move.room, turns_for(now, move))
+  @tool = tool_for(now, move)
+  @suggestion = Suggestion { move, position: now }
 }
 
 fn forget_a_changed_suggestion() {

@@ -3,7 +3,7 @@ import ../basement/deduction { Figure }
 import ../basement/opponent { Manner }
 import ../rules/position { Move }
 import ../rules/round { Round }
-import ../rules/sandwich { Stack, crumbs_for, menu }
+import ../rules/sandwich { Stack, crumbs_for, is_on_the_menu, menu }
 import ./drafts { tool_for }
 import ./suspicions { dangers, risk_from, suspect }
 
@@ -20,20 +20,63 @@ pub fn Entry.place_of(self, move: Move?) -> Size? { @tips.find_where(tip => tip.
 
 // The tip after this one, or the safest if this isn't one of its own.
 pub fn Entry.tip_after(self, move: Move?) -> Tip {
+  claim @tips.has(result)
+  claim if @tips.all(tip => tip.move != move) { result == @tips[0] }
+
   place = @place_of(move) else return @tips[0]
   @tips[(place + 1) % @tips.size]
 }
 
+spec fn risk_in_notes(move: Move, round: Round, manner: Manner) -> Figure {
+  risk_from(dangers(round, move, manner), suspect(round, manner))
+}
+
 // This tries every reply to every move, which can take a second.
 pub fn advise(round: Round, manner: Manner) -> List<Entry> {
-  tips = every_tip(round, manner)
-  entries = menu.filter_map(made => entry_for(made, tips, round))
+  // Each sandwich that you can make is listed once, and no move makes it at a lower risk.
+  claim result.all_distinct(entry => entry.made)
+  claim every move: Move {
+    if round.position.after(move) is some(next) {
+      any entry in result {
+        entry.made == next.sandwich and entry.risk() <= risk_in_notes(move, round, manner)
+      }
+    }
+  }
 
-  // Your order earns the most crumbs, so it comes first. Ties stay in the menu's order.
-  entries.sorted_by(entry => (-entry.crumbs, entry.risk()))
+  // Each of an entry's moves is legal and makes its sandwich, at the risk that your notes give.
+  claim every entry in result {
+    every tip in entry.tips {
+      round.position.after(tip.move)?.sandwich == entry.made
+        and tip.risk == risk_in_notes(tip.move, round, manner)
+    }
+  }
+
+  claim every entry in result {
+    entry.crumbs == crumbs_for(entry.made, round.your_order, round.position.seen)
+  }
+
+  tips = every_tip(round, manner)
+  prove every tip in tips { menu.has(tip.made) } by { is_on_the_menu(tip.made) }
+  entries_from(tips, round)
+}
+
+// The porter can't peek at the basement's order.
+pub proof fn advice_ignores_its_order(round: Round, other_order: Stack, manner: Manner) {
+  claim advise(round, manner) == advise(Round { ..round, basement_order: other_order }, manner)
 }
 
 fn every_tip(round: Round, manner: Manner) -> List<Tip> {
+  claim every tip in result {
+    round.position.after(tip.move)?.sandwich == tip.made
+      and tip.risk == risk_in_notes(tip.move, round, manner)
+  }
+
+  claim every move: Move {
+    if round.position.after(move) is some(next) {
+      any tip in result { tip.move == move and tip.made == next.sandwich }
+    }
+  }
+
   hunch = suspect(round, manner)
   round.position.choices().map(choice => Tip {
     move: choice.move,
@@ -42,7 +85,64 @@ fn every_tip(round: Round, manner: Manner) -> List<Tip> {
   })
 }
 
+fn entries_from(tips: [Tip], round: Round) -> List<Entry> {
+  claim result.all_distinct(entry => entry.made)
+  claim every entry in result {
+    entry.crumbs == crumbs_for(entry.made, round.your_order, round.position.seen)
+      and every tip in entry.tips { tips.has(tip) and tip.made == entry.made }
+  }
+
+  claim every tip in tips {
+    if menu.has(tip.made) {
+      any entry in result { entry.made == tip.made and entry.risk() <= tip.risk }
+    }
+  }
+
+  prove menu.all_distinct(made => made)
+  entries = menu.filter_map(made => entry_for(made, tips, round))
+  spec unsorted = entries
+  prove unsorted.all_distinct(entry => entry.made)
+  prove every made in menu {
+    if entry_for(made, tips, round) is some(entry) { unsorted.has(entry) }
+  }
+
+  prove every tip in tips {
+    if menu.has(tip.made) {
+      entry_for(tip.made, tips, round) is some(entry)
+        and unsorted.has(entry)
+        and entry.made == tip.made
+        and entry.risk() <= tip.risk
+    }
+  }
+
+  // Your order earns the most crumbs, so it comes first. Ties stay in the menu's order.
+  listed = entries.sorted_by(entry => (-entry.crumbs, entry.risk()))
+  proof permutation_distinct(unsorted, listed, entry => entry.made)
+  prove every entry in unsorted { listed.has(entry) }
+  prove every tip in tips {
+    if menu.has(tip.made) {
+      any entry in listed { entry.made == tip.made and entry.risk() <= tip.risk }
+    }
+  } by {
+    if entry_for(tip.made, tips, round) is some(entry) and menu.has(tip.made) {
+      prove listed.has(entry) and entry.made == tip.made and entry.risk() <= tip.risk
+    }
+  }
+
+  listed
+}
+
 fn entry_for(made: Stack, tips: [Tip], round: Round) -> Entry? {
+  claim if result is some(entry) {
+    entry.made == made
+      and entry.crumbs == crumbs_for(made, round.your_order, round.position.seen)
+      and every tip in entry.tips { tips.has(tip) and tip.made == made }
+  }
+
+  claim every tip in tips {
+    if tip.made == made { result is some(entry) and entry.risk() <= tip.risk }
+  }
+
   position = round.position
   ranked = tips.filter(tip => tip.made == made).sorted_by(tip => {
     (tip.risk, tip.move.room.number(), tool_for(position, tip.move).place_in_tray())
@@ -57,8 +157,12 @@ fn entry_for(made: Stack, tips: [Tip], round: Round) -> Entry? {
 }
 
 fn first_in_each_room(tips: [Tip]) -> List<Tip> {
+  claim result.first() == tips.first() and every tip in result { tips.has(tip) }
+
   var kept = List<Tip>()
-  for tip in tips {
+  for done, tip in tips {
+    invariant kept.first() == tips[..done].first() and every it in kept { tips.has(it) }
+
     if not kept.any(earlier => earlier.move.room == tip.move.room) { kept.push(tip) }
   }
 

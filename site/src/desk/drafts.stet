@@ -36,6 +36,10 @@ pub fn draft_for(position: Position, tool: Tool, room: Room, turns: Size) -> Dra
 
 // The quarter turns with which its tool drafts this move.
 pub fn turns_for(position: Position, move: Move) -> Size {
+  claim if draft_for(position, tool_for(position, move), move.room, result) returns draft {
+    position.objection(move) is not none or draft == :tried(move, position.preview(move))
+  }
+
   tiles_for(position, tool_for(position, move), move.room)?.find(move.tile)
     else panic("a move changes its room")
 }

@@ -36,5 +36,15 @@ pub fn Calls.can_ring(self, night: Night) -> Bool {
 
 // Does nothing if you can't ring.
 pub fn Calls.ring(edit self, night: Night) {
+  // It spends one call, just when it's your turn, you have one left and you haven't rung already.
+  spec now = Call { round_number: night.earlier_winners.size + 1, laps: night.round.position.laps }
+  spec is_your_turn = night.round.verdict() is none and now.laps % 2 == 0
+  spec spent = (old @made).count(call => call.round_number == now.round_number)
+  claim if is_your_turn and spent < 2 and not (old @made).has(now) {
+    @made == old @made + [now]
+  } else {
+    identical(self, old self)
+  }
+
   if @can_ring(night) { @made.push(call_now(night)) }
 }

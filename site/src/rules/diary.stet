@@ -35,6 +35,11 @@ pub fn Diary.replay(self) -> Night? {
   night
 }
 
+// Your calls have no say in the night, which is all that the basement's moves and slips come from.
+pub proof fn replay_ignores_the_calls(diary: Diary, other_calls: Calls) {
+  claim diary.replay() == Diary { ..diary, calls: other_calls }.replay()
+}
+
 // Whether the only move that it adds to this night is the basement's next.
 pub fn Diary.is_only_the_reply_to(self, night: Night) -> Bool {
   night.round.position.mover() == :basement
