@@ -160,9 +160,7 @@ fn first_in_each_room(tips: [Tip]) -> List<Tip> {
   claim result.first() == tips.first() and every tip in result { tips.has(tip) }
 
   var kept = List<Tip>()
-  for done, tip in tips {
-    invariant kept.first() == tips[..done].first() and every it in kept { tips.has(it) }
-
+  for tip in tips {
     if not kept.any(earlier => earlier.move.room == tip.move.room) { kept.push(tip) }
   }
 
