@@ -56,7 +56,8 @@ The other orders share all the odds, by how well they explain its moves. When yo
 - Picking an entry selects the tool and pencils in the safest move that makes it. Ties go to the lowest room number, and then to the first tool in the tray, where a rotation is the wrench's. It's an ordinary draft, and nothing is sent.
 - Picking it again goes on to the next room where it can be made, with that room's safest move. Rooms go by risk and then by number, and the last leads back to the first. Once you've changed the penciled move or put it back, the entry starts again from its first room, even if you pencil the same move by hand. Pointing at another room changes nothing.
 - Risks are always compared as they're shown, with "<1%" between 0% and 1%, and ">99%" between 99% and 100%. So two moves that both read 3% tie.
-- Calls are saved with the night and shared by every tab, and a reload brings the list back at no cost. A night that was saved before he was hired has two calls left.
+- Calls are saved with the night and shared by every tab, and a reload brings the list back at no cost. A night that was saved before he was hired has two calls left. If the browser can't save, a reload loses calls along with moves, and hands them back.
+- Ringing takes the focus to the list. Tab goes through its entries, and Enter or Space picks one. The arrows still go from room to room.
 - He carries no tales. The basement never hears that you rang, and he doesn't know its order.
 
 ## What's proved
@@ -76,6 +77,10 @@ These hold for every call that returns. Working out a lap, and whether a move is
 - **The basement can't peek.** Swap your order for any other, and until somebody is served, each move is recorded the same, and the basement's next move and its slips stay the same (`round.stet`, `opponent.stet`, `spike.stet`). The page plays just that move for it, and only on its turn, which is checked on every call. Nothing else on the page makes a move, apart from loading a save, such as another tab's (`game.stet`, `app.stet`). The odds and rings that are worked out for your notes are as blind to its order (`suspicions.stet`).
 - **The notes rule out just the orders listed above, and never the basement's real one,** in a round where it has chosen its own moves. An order that's ruled out gets no odds (`suspicions.stet`). That every other order does get some is only tested.
 - **Its reply never serves an order that the notes didn't count as a danger** (`suspicions.stet`). Drawing the rings and adding up the risk are only tested.
+- **The porter lists each sandwich that you can make, once, and no other.** Each move of an entry is legal and makes its sandwich, and no legal move makes it at a lower risk than the entry's first (`advice.stet`). Risks and crumbs are worked out by the same functions as your notes and the ticket use. The order of the entries, of the later rooms and of ties is only tested, and so is drawing the list.
+- **The tool and turns that picking leaves are those that draft the porter's move,** and it sends nothing (`workbench.stet`, `drafts.stet`). That the page hands over the right move, and that every legal move has such turns, is only tested.
+- **A night's record never has more than two calls in a round,** and a call is added just when it's your turn, you have one left and you haven't rung on that turn (`calls.stet`). That reloads and other tabs keep the record is only tested.
+- **The porter carries no tales.** Swap the basement's order for any other, and his list is the same (`advice.stet`). A save brings back the same night whatever calls it has, and the basement's moves and slips come from that night alone (`diary.stet`, `game.stet`).
 - **You're served exactly when the sandwich is your order,** and no move changes either order. If nobody is served in twelve laps, the most crumbs take the round, and a tie is yours (`round.stet`).
 - **The crumbs and the score add up as the rules say,** and three rounds take the night (`round.stet`, `night.stet`).
 - **Nothing is sent to the speaker while the sound is off, or from a tab in the background** (`sound.stet`, `app.stet`), and only `speaker.stet` can use the browser's audio (`package.stet`). That the right sounds do start is only tested.
@@ -90,16 +95,19 @@ The claims about what the page drafts, sends and sounds rest on Stet's model of 
 - That a save brings back the same night. Loading checks that its moves are legal, and not that the basement would have chosen them, so the notes can be wrong in a save that was edited by hand.
 - That one tab never undoes another's moves. Two tabs are played at random.
 - Where an arrow takes you. Random clicks, hovers and keys, in both players' turns, are compared with a model.
+- The porter's whole list, with its order and its ties. On each of your turns in five rounds, it's compared with a model that tries every tool in every room. Two tabs ring, move and reload at random, and others are made to miss each other's saves.
 - That the slips don't contradict themselves.
 - The notes' odds. Random rounds are played against a basement for each order that it could hold.
 - Everything that's drawn, and that the page does send your move and the basement does answer. Page tests read back the ticket, the strands, the flying sandwich, the slips and the notes. One drafts whole rounds by random clicks, hovers and keys, and compares what was on show with what was sent. Another makes the same clicks in nights that deal you different orders, and compares the replies and slips.
+
+The porter tries every reply to every move, in a worker. That was timed by hand in Chromium, at 0.7 to 1.2 seconds on the heaviest boards that a search found. It hasn't been timed on a phone, or heard through a real screen reader.
 
 Tests check which sounds start, with the sound on and off and in a hidden tab. Another runs them in Chromium, but nobody has listened to them.
 
 ## The code
 
-In site/src, `rules/` and `basement/` have no vars or views. `game.stet` holds the night and `workbench.stet` the move that you're drafting. `scene/` draws the building, and `desk/` the panels beside it.
+In site/src, `rules/` and `basement/` have no vars or views. `game.stet` holds the night and `workbench.stet` the move that you're drafting. `scene/` draws the building, and `desk/` the panels beside it. The porter's list is worked out in `desk/advice.stet`, and your calls are counted in `rules/calls.stet`.
 
 `rules/proofs/` has the longer proofs about laps, and none of it is built. Start with `steps.stet`, which says what a lawful lap is. `ending.stet` shows that one ends, and `following.stet` that neither the order of its steps nor a junction that empties a bottom corner can send it astray.
 
-The page uses Stet's look, icons, dialogs, tooltips and shortcuts. It leaves out toasts, because a slip has to stay where it can be reread, and list_keys, because that moves along one axis and the rooms have two.
+The page uses Stet's look, icons, dialogs, tooltips and shortcuts. It leaves out toasts, because a slip has to stay where it can be reread, and list_keys, because that moves along one axis and the rooms have two. The porter's list leaves list_keys too, since the arrows belong to the rooms, and data_table, since it's a set of buttons in a fixed order, and 24 rows wouldn't fit beside the building.
