@@ -100,7 +100,7 @@ The claims about what the page drafts, sends and sounds rest on Stet's model of 
 - The notes' odds. Random rounds are played against a basement for each order that it could hold.
 - Everything that's drawn, and that the page does send your move and the basement does answer. Page tests read back the ticket, the strands, the flying sandwich, the slips and the notes. One drafts whole rounds by random clicks, hovers and keys, and compares what was on show with what was sent. Another makes the same clicks in nights that deal you different orders, and compares the replies and slips.
 
-The porter tries every reply to every move, in a worker. That was timed by hand in Chromium, at 0.7 to 1.2 seconds on the heaviest boards that a search found. It hasn't been timed on a phone, or heard through a real screen reader.
+The porter tries every reply to every move, in a worker. That was timed by hand in Chromium, at 0.7 seconds on a first lap, and up to 1.4 on the heaviest boards that a search found. It hasn't been timed on a phone, or heard through a real screen reader.
 
 Tests check which sounds start, with the sound on and off and in a hidden tab. Another runs them in Chromium, but nobody has listened to them.
 
