@@ -4,7 +4,7 @@ A sandwich has been circling the pneumatic tubes of Pruitt & Sons since 1987. To
 
 You each hold a secret order. Take turns laying or rotating a tube tile, and after each move the sandwich makes a lap, being flipped, peeled and piled up on the way. Get it past your desk exactly as ordered to take the round. Three rounds take the night.
 
-Pick a tile, click a room, and check the preview. Each colored strand is the route of one layer. Click the room again to rotate the tile, and then press **Send it**. The keys are 1 to 7 for tools, the arrows for rooms, R to rotate, S to send, F to skip a lap and P to ring the porter. The basement's slips tell you what it has worked out about you, and your yellow notes do the same to it.
+Pick a tile, click a room, and check the preview. Each colored strand is the route of one layer. Click the room again to rotate the tile, and then press **Send it**. The keys are 1 to 7 for tools, the arrows for rooms, R to rotate, S to send, F to skip a lap, P to ring the porter and U to take back a move. The basement's slips tell you what it has worked out about you, and your yellow notes do the same to it.
 
 An arrow goes one room on from the drafted room, whether that's penciled in or pointed at, or else from the room that has the focus. With neither, it goes to 403. One that points out of the offices does nothing, and one that goes from a pointed-at room into the penciled one leaves its tile as it lies. When it isn't your turn, an arrow moves the focus and drafts nothing, then or later.
 
@@ -49,7 +49,7 @@ The other orders share all the odds, by how well they explain its moves. When yo
 
 ## The night porter
 
-**Ring the porter** to ask what you can make. Each round starts with two calls, and unused ones don't carry over. You can ring only on your turn, and only once in it. Ringing leaves your draft alone, and his list stays until you send a move.
+**Ring the porter** to ask what you can make. Each round starts with two calls, and unused ones don't carry over. You can ring only on your turn, and only once in it. Ringing leaves your draft alone, and his list stays until you send a move or take one back.
 
 - The list has each sandwich that a legal move could make, with the crumbs that it would earn and the lowest risk of any move that makes it, as the ticket and your notes would give them.
 - Your own order comes first, and is marked. The rest go by most crumbs, then lowest risk, then by fillings from the top down, in the order tomato, cheese, pickle, toast.
@@ -59,6 +59,16 @@ The other orders share all the odds, by how well they explain its moves. When yo
 - Calls are saved with the night and shared by every tab, and a reload brings the list back at no cost. A night that was saved before he was hired has two calls left. If the browser can't save, a reload loses calls along with moves, and hands them back.
 - Ringing takes the focus to the list. Tab goes through its entries, and Enter or Space picks one. The arrows still go from room to room.
 - He carries no tales. The basement never hears that you rang, and he doesn't know its order.
+
+## Taking a move back
+
+**Take it back** undoes your last move and the basement's reply, at once, with no lap and no sound. You get one in each round, and an unused one doesn't carry over. It works only on your turn, once you've sent a move in this round, so a move stands if it or its reply ended the round.
+
+- Everything goes back to how it stood just before you sent that move, and the basement forgets it.
+- The move is penciled in again with its tool, which is the wrench for a rotation. It replaces any draft that you had, and is an ordinary draft itself.
+- The porter's calls are the one thing that isn't handed back, since you never get more than two in a round. If you had rung on the turn that's undone, that call stays spent and its list is gone, even if you send the same move again. If you had rung on the turn that you go back to, that list returns at no cost.
+- The night is saved as it now stands, and every tab follows it, though only this one gets the penciled move. A tab that hasn't yet heard of the take-back catches up when it next moves, and that move is dropped.
+- A night that was saved before there were take-backs has its one unused. If the browser can't save, a reload loses a take-back along with the moves, and hands it back.
 
 ## What's proved
 
