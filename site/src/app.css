@@ -46,7 +46,7 @@ h1 small { font-size: 0.62em; font-style: italic; font-weight: normal; color: va
   .spike-place { order: 1; height: 8.5rem }
   .ticket-place { order: 2 }
   .scene-place { order: 3 }
-  .tray-place { order: 4 }
+  .tray-place, .take-back-place { order: 4 }
   .bell-place { order: 5 }
   .porter-place { order: 6 }
   .notes-place { order: 7 }

@@ -5,6 +5,7 @@ import ./desk/outcome { Outcome, Score }
 import ./desk/porter { Bell, Porter }
 import ./desk/spike { Spike }
 import ./desk/switches { Switches }
+import ./desk/take_back { TakeBack }
 import ./desk/ticket { Ticket }
 import ./desk/tray { Tray }
 import ./game
@@ -41,6 +42,7 @@ view Page() {
       <div class="ticket-place"><Ticket/></div>
       <div class="tray-place"><Tray/></div>
       <div class="bell-place"><Bell/></div>
+      <div class="take-back-place"><TakeBack/></div>
     </div>
     <div class="scene-place"><Scene/></div>
     <div class="their-side">

@@ -2,7 +2,7 @@
 import json
 import storage
 import ./basement/opponent { manner_in, reply }
-import ./rules/diary { Diary, calls_in }
+import ./rules/diary { Diary, calls_in, take_backs_in }
 import ./rules/lap { Lap }
 import ./rules/night { Night }
 import ./rules/position { Move }
@@ -29,11 +29,13 @@ pub live is_your_turn = @flight is none and @verdict is none and @position.mover
 pub live is_basement_thinking = @flight is none and @verdict is none and not @is_your_turn
 pub live last_stop = last_stop_in(@latest)
 
-// The calls are kept in the save alone, so no tab has a count of its own that could fall behind.
+// Calls and take-backs are kept in the save alone, so no tab has a count that could fall behind.
 live calls = calls_in(@diary.value, @night)
 pub live calls_left = @calls.left(@night)
 pub live can_ring = @is_your_turn and @calls.can_ring(@night)
 pub live has_rung = @is_your_turn and @calls.has_rung(@night)
+live take_backs = take_backs_in(@diary.value, @night)
+pub live can_take_back = @is_your_turn and @take_backs.can_take_back(@night)
 
 // A winning sandwich goes no further than its desk.
 fn last_stop_in(tonight: Night) -> Point {
@@ -86,7 +88,19 @@ pub fn ring() {
 
   var spent = copy @calls
   spent.ring(@latest)
-  @diary.set(Diary.of_night(@latest, calls: spent))
+  @diary.set(Diary.of_night(@latest, calls: spent, take_backs: @take_backs))
+}
+
+// Returns the move that was taken back, if one was.
+pub fn take_back() -> Move? {
+  // Another tab may have moved, or taken one back, since this one last heard.
+  @diary.read_again()
+  if not @can_take_back { return none }
+
+  var spent = copy @take_backs
+  move = try spent.take_back(edit @latest)
+  @diary.set(Diary.of_night(@latest, calls: @calls, take_backs: spent))
+  move
 }
 
 pub fn accept_invitation() {
@@ -113,7 +127,11 @@ fn save() {
   stored = json.try_decode<Diary>(Storage.get(:local, "night") else "")
   (here, there) = (calls_in(@diary.value, @latest), calls_in(stored, @latest))
   @diary.set(
-    Diary.of_night(@latest, calls: if there.made.size > here.made.size { there } else { here })
+    Diary.of_night(
+      @latest,
+      calls: if there.made.size > here.made.size { there } else { here },
+      take_backs: take_backs_in(@diary.value, @latest),
+    )
   )
 }
 

@@ -6,7 +6,7 @@ import ./game
 import ./rules/grid { Heading, Room, inlet, offices }
 import ./workbench
 
-pub type Request = pick(Tool) | step(Heading) | rotate | send | erase | skip | ring
+pub type Request = pick(Tool) | step(Heading) | rotate | send | erase | skip | ring | take_back
 
 pub const commands: List<Command<Request>> = [
   Command { id: :pick(:lay(:hairpin)), label: "Hairpin", keys: "1" },
@@ -24,6 +24,7 @@ pub const commands: List<Command<Request>> = [
   Command { id: :send, label: "Send it", keys: "s" },
   Command { id: :skip, label: "Skip the lap", keys: "f" },
   Command { id: :ring, label: "Ring the porter", keys: "p" },
+  Command { id: :take_back, label: "Take it back", keys: "u" },
   Command { id: :erase, label: "Put the tile back", keys: "escape" },
 ]
 
@@ -39,6 +40,7 @@ pub fn press(event: KeyEvent) {
     :erase => workbench.erase()
     :skip => game.land()
     :ring => porter.ring()
+    :take_back => workbench.take_back()
   }
 }
 

@@ -96,6 +96,12 @@ pub fn suggest(move: Move) {
   @suggestion = Suggestion { move, position: now }
 }
 
+pub fn take_back() {
+  if not game.can_take_back { return }
+  suggest(game.take_back() else return)
+  @suggestion = none
+}
+
 fn forget_a_changed_suggestion() {
   move = copy @suggested else return
   in_pencil = @penciled.map(it => draft_for(game.position, @tool, it, @turns else 0))

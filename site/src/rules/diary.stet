@@ -4,28 +4,39 @@ import json { Json }
 import ./calls { Calls }
 import ./night { Night }
 import ./position { Move, Player }
+import ./take_backs { TakeBacks }
 
 pub data Diary {
   seed: u32,
   earlier_winners: List<Player> = [],
   moves: List<Move> = [],
   calls: Calls = Calls(),
+  take_backs: TakeBacks = TakeBacks(),
 }
 
 pub Diary is Json
 
-pub fn Diary.of_night(night: Night, calls: Calls = Calls()) -> Diary {
+pub fn Diary.of_night(
+  night: Night,
+  calls: Calls = Calls(),
+  take_backs: TakeBacks = TakeBacks(),
+) -> Diary {
   Diary {
     seed: night.seed,
     earlier_winners: night.earlier_winners,
     moves: night.round.turns.map(turn => turn.move),
     calls,
+    take_backs,
   }
 }
 
 // The calls that this save has for the night. It has none if it's another night's.
 pub fn calls_in(saved: Diary?, night: Night) -> Calls {
   if saved is some(diary) and diary.seed == night.seed { diary.calls } else { Calls() }
+}
+
+pub fn take_backs_in(saved: Diary?, night: Night) -> TakeBacks {
+  if saved is some(diary) and diary.seed == night.seed { diary.take_backs } else { TakeBacks() }
 }
 
 // It's none if no night could have gone this way.
@@ -44,5 +55,6 @@ pub proof fn replay_ignores_the_calls(diary: Diary, other_calls: Calls) {
 pub fn Diary.is_only_the_reply_to(self, night: Night) -> Bool {
   night.round.position.mover() == :basement
     and not @moves.is_empty()
-    and Diary { ..self, moves: @moves[..@moves.size - 1] } == Diary.of_night(night, calls: @calls)
+    and Diary { ..self, moves: @moves[..@moves.size - 1] }
+      == Diary.of_night(night, calls: @calls, take_backs: @take_backs)
 }

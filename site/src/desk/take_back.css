@@ -1,0 +1,1 @@
+button { width: 100%; justify-content: start; background: var(--panel-edge) }

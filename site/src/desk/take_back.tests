@@ -1,0 +1,179 @@
+import test_tabs { BrowserTab, css, open_tab, wait }
+import ../helpers { draft, on_ticket, open_game, play_moves, send_and_skip, text_of }
+
+with test_tabs
+
+const button = "Take it back"
+
+fn second_tab() -> BrowserTab { open_tab("/", browser: "yours") }
+
+fn tallies(tab: BrowserTab) -> Text { text_of(tab, ".tallies li") }
+
+fn tile_in(tab: BrowserTab, room: Int) -> Text? { tab.attribute("Room {room}", "aria-description") }
+
+fn is_pressed(tab: BrowserTab, target: Str) -> Bool {
+  tab.attribute(target, "aria-pressed") == "true"
+}
+
+fn expect_no_take_back(tab: BrowserTab) {
+  before = (tab.screen(), tab.stored(:local, "night"))
+  tab.press("u")
+  expect tab.is_disabled(button) and (tab.screen(), tab.stored(:local, "night")) == before
+}
+
+test "you can take back a move only on your turn, and sending it again gets the same reply" {
+  tab = open_game()
+  expect_no_take_back(tab)
+  draft(tab, "Hairpin", 103)
+  tab.click("Send it")
+  for go_on in ["skip", "wait", "skip"] {
+    expect_no_take_back(tab)
+    if go_on == "skip" { tab.press("f") } else { wait(1600ms) }
+  }
+
+  expect tallies(tab).starts_with("Lap 3/12") and tile_in(tab, 104) == "twist, level"
+  tab.click(button)
+  expect tallies(tab) == "Lap 1/12 | 0 crumbs | Blackout in 3 laps"
+  expect text_of(tab, ".stamp") == "Round 1" and tab.is_disabled("Skip the lap")
+  expect on_ticket(tab, "now") == "cheese on tomato on pickle on toast"
+  expect tile_in(tab, 104) == "bend, falling" and tile_in(tab, 103) == "bare ducts"
+  expect is_pressed(tab, "Room 103") and is_pressed(tab, "Hairpin")
+  expect text_of(tab, ".appraisal") == "This lap earns 1 crumb."
+
+  send_and_skip(tab)
+  expect tallies(tab).starts_with("Lap 3/12") and tile_in(tab, 104) == "twist, level"
+  expect_no_take_back(tab)
+}
+
+test "the basement forgets the move, and there's no second take-back by a reload or another tab" {
+  tab = open_game()
+  play_moves(tab, [("Hairpin", 103)])
+  tab.click(button)
+  draft(tab, "Hairpin", 301)
+  expect on_ticket(tab, "coming") == "toast on pickle on tomato on cheese"
+  send_and_skip(tab)
+  expect tallies(tab) == "Lap 3/12 | 2 crumbs | Blackout in 1 lap"
+  expect tile_in(tab, 401)?.starts_with("twist") == true
+  expect text_of(tab, ".stamp") == "47% sure | Round 1"
+  expect tab.texts(css(".slip p"))[0]
+    == "A hairpin. Nobody turns over a sandwich they're happy with. You want the toast on top, don't you."
+
+  expect_no_take_back(tab)
+  tab.reload()
+  expect_no_take_back(tab)
+  expect_no_take_back(second_tab())
+}
+
+fn take_back_the_fork(tab: BrowserTab) {
+  play_moves(tab, [("Hairpin", 103)])
+  draft(tab, "Fork", 103)
+  expect on_ticket(tab, "coming") == "toast on pickle on tomato on cheese"
+  send_and_skip(tab)
+  expect tile_in(tab, 205)?.starts_with("fork") == true
+  expect tallies(tab).starts_with("Lap 5/12 | 3 crumbs")
+  expect tab.count(css(".slip")) == 4 and tab.count(css(".fallen")) == 1
+  tab.press("u")
+}
+
+test "the lights and the warm room come back, and every tab follows, but only one has the draft" {
+  (tab, other) = (open_game(), second_tab())
+  take_back_the_fork(tab)
+  expect text_of(tab, ".report") == "Lay the fork in room 103. Every piece gets home."
+  expect text_of(tab, ".appraisal") == "This lap earns 2 crumbs." and is_pressed(tab, "Fork")
+  expect other.count(css(".drafted")) == 0 and is_pressed(other, "Hairpin")
+
+  for is_reloaded in [false, true] {
+    for it in [tab, other] {
+      if is_reloaded { it.reload() }
+      expect tallies(it) == "Lap 3/12 | 1 crumb | Blackout in 1 lap"
+      expect on_ticket(it, "now") == "toast on pickle on cheese on tomato"
+      expect it.count(css(".slip")) == 2 and it.count(css(".fallen")) == 0
+      expect it.count(css("#room-104.warm")) == 1 and tile_in(it, 103) == "hairpin, level"
+      expect_no_take_back(it)
+    }
+  }
+
+  draft(tab, "Fork", 104)
+  expect text_of(tab, ".report").ends_with("too warm to touch.")
+}
+
+test "the next round has its own take-back, which goes no further back than its first lap" {
+  tab = open_game()
+  take_back_the_fork(tab)
+  play_moves(tab, [("Hairpin", 101)])
+  expect tab.is_disabled(button)
+  tab.click(css("dialog button"))
+  expect_no_take_back(tab)
+
+  draft(tab, "Wrench", 103)
+  expect text_of(tab, ".report").starts_with("Rotate the hairpin in room 103.")
+  send_and_skip(tab)
+  expect tile_in(tab, 403)?.starts_with("twist") == true
+  tab.click(button)
+  expect tallies(tab).starts_with("Lap 1/12") and text_of(tab, ".stamp") == "Round 2"
+  expect on_ticket(tab, "now") == "cheese on toast on tomato on pickle"
+  expect tab.count(css(".score-place .you .won")) == 1
+}
+
+test "a new night has its own take-back" {
+  tab = open_game()
+  take_back_the_fork(tab)
+  tab.click("New night")
+  tab.click("Start over")
+  play_moves(tab, [("In-tray", 101)])
+  expect tallies(tab).starts_with("Lap 3/12") and tab.is_enabled(button)
+}
+
+// As the page wrote it before there were take-backs.
+const old_save = """
+  \{"seed":1,"earlier_winners":[],"moves":[
+  \{"room":\{"column":3,"row":3},"tile":\{"hairpin":"level"}},
+  \{"room":\{"column":4,"row":3},"tile":\{"twist":"level"}},
+  \{"room":\{"column":3,"row":3},"tile":\{"fork":"down"}},
+  \{"room":\{"column":5,"row":2},"tile":\{"fork":"right"}}],"calls":\{"made":[]}}
+  """
+
+test "an older save has its take-back, and a rotation comes back with the wrench, over any draft" {
+  tab = open_game(save: old_save)
+  expect tab.is_enabled(button)
+  play_moves(tab, [(each("Wrench", "Bend"), 403)])
+  expect tallies(tab).starts_with("Lap 7/12") and tile_in(tab, 204)?.starts_with("twist") == true
+  draft(tab, "Hairpin", 101)
+  tab.hover("Room 102")
+  tab.press("u")
+  expect tallies(tab).starts_with("Lap 5/12 | 3 crumbs")
+  expect tab.count(css(".slip")) == 4 and tab.count(css(".fallen")) == 1
+  expect is_pressed(tab, "Wrench") and not is_pressed(tab, "Room 101")
+  expect text_of(tab, ".report") == "Rotate the bend in room 403. Every piece gets home."
+  expect text_of(tab, ".appraisal") == "No crumbs. It's been round before."
+}
+
+test "a move can't be taken back once the round is over, whoever took it" {
+  tab = open_game()
+  (moves, winner) = each(
+    ([("Hairpin", 103), ("Hairpin", 101)], "you"),
+    ([("Twist", 103), ("In-tray", 402)], "basement"),
+  )
+
+  play_moves(tab, moves)
+  for is_reloaded in [false, true] {
+    if is_reloaded { tab.reload() }
+    wait(1s)
+    tab.press("escape")
+    expect_no_take_back(tab)
+    expect tab.count(css(".score-place .{winner} .won")) == 1
+  }
+}
+
+test "the move comes back turned as it was sent, and is an ordinary draft" {
+  tab = open_game()
+  draft(tab, "Hairpin", 103)
+  tab.click("Rotate")
+  send_and_skip(tab)
+  tab.click(button)
+  expect on_ticket(tab, "coming") == "pickle on tomato on cheese on toast"
+  tab.press("r")
+  expect on_ticket(tab, "coming") == "toast on cheese on tomato on pickle"
+  tab.press("escape")
+  expect tab.count(css(".drafted")) == 0
+}
