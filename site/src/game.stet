@@ -97,9 +97,10 @@ pub fn take_back() -> Move? {
   @diary.read_again()
   if not @can_take_back { return none }
 
-  var spent = copy @take_backs
+  var spent = copy @take_backs, rung = copy @calls
   move = try spent.take_back(edit @latest)
-  @diary.set(Diary.of_night(@latest, calls: @calls, take_backs: spent))
+  rung.undo_after(@latest)
+  @diary.set(Diary.of_night(@latest, calls: rung, take_backs: spent))
   move
 }
 

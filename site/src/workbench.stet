@@ -16,6 +16,9 @@ data Suggestion { move: Move, position: Position }
 
 var suggestion: Suggestion? = none
 
+// What it was when you last sent a move, in case you take that back.
+var suggestion_when_sent: Suggestion? = none
+
 pub live suggested = if @suggestion is some(it) and it.position == game.position {
   it.move
 } else {
@@ -99,7 +102,10 @@ pub fn suggest(move: Move) {
 pub fn take_back() {
   if not game.can_take_back { return }
   suggest(game.take_back() else return)
-  @suggestion = none
+
+  // It only counts as the porter's move if it did when you sent it.
+  @suggestion = @suggestion_when_sent
+  forget_a_changed_suggestion()
 }
 
 fn forget_a_changed_suggestion() {
@@ -123,6 +129,7 @@ pub fn send() {
 
   if @delivery is none { return }
   some(:tried(move, _)) = copy @draft else return
+  @suggestion_when_sent = @suggestion
   erase()
   game.play(move)
 }

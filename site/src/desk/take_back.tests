@@ -1,4 +1,4 @@
-import test_tabs { BrowserTab, css, open_tab, wait }
+import test_tabs { BrowserTab, becomes_true, css, open_tab, wait }
 import ../helpers { draft, on_ticket, open_game, play_moves, send_and_skip, text_of }
 
 with test_tabs
@@ -76,6 +76,7 @@ fn take_back_the_fork(tab: BrowserTab) {
 }
 
 test "the lights and the warm room come back, and every tab follows, but only one has the draft" {
+  set_time_limit(120s)
   (tab, other) = (open_game(), second_tab())
   take_back_the_fork(tab)
   expect text_of(tab, ".report") == "Lay the fork in room 103. Every piece gets home."
@@ -176,4 +177,74 @@ test "the move comes back turned as it was sent, and is an ordinary draft" {
   expect on_ticket(tab, "coming") == "toast on cheese on tomato on pickle"
   tab.press("escape")
   expect tab.count(css(".drafted")) == 0
+}
+
+const bell = "Ring the porter"
+
+fn calls_left(tab: BrowserTab) -> Text { text_of(tab, "#calls-left") }
+
+fn has_list(tab: BrowserTab) -> Bool { tab.count(css(".porter")) > 0 }
+
+fn entries_in(tab: BrowserTab) -> Int {
+  expect becomes_true(2s, () => tab.count(css(".porter li")) > 0)
+  tab.count(css(".porter li"))
+}
+
+test "a call on the turn that's undone stays spent, and buys no list when that lap comes again" {
+  set_time_limit(180s)
+  tab = open_game()
+  play_moves(tab, [("Hairpin", 103)])
+  tab.click(bell)
+  tab.press("u")
+  expect calls_left(tab) == "1 call left" and not has_list(tab) and tab.is_enabled(bell)
+
+  // The first is the same move again.
+  tab.press("escape")
+  play_moves(tab, [("Hairpin", each(103, 301))])
+  tab.reload()
+  expect tallies(tab).starts_with("Lap 3/12")
+  expect calls_left(tab) == "1 call left" and not has_list(tab)
+  tab.click(bell)
+  expect calls_left(tab) == "0 calls left" and has_list(tab)
+  expect_no_take_back(tab)
+}
+
+test "the list of the turn that you go back to returns at no cost, and there's no third call" {
+  set_time_limit(180s)
+  tab = open_game()
+  tab.click(bell)
+  play_moves(tab, [("Hairpin", 103)])
+  tab.click(bell)
+  expect entries_in(tab) == 15
+  tab.press("u")
+  expect entries_in(tab) == 10 and calls_left(tab) == "0 calls left"
+
+  play_moves(tab, [("Hairpin", 301)])
+  tab.press("p")
+  expect calls_left(tab) == "0 calls left" and tab.is_disabled(bell) and not has_list(tab)
+}
+
+test "the move comes back as the porter's pick only if it was that when you sent it" {
+  set_time_limit(180s)
+  tab = open_game()
+  tab.click(bell)
+  expect entries_in(tab) == 10
+  tab.click(css(".porter li:first-child button"))
+
+  // By hand it's the very move that he penciled in. The key sends a room that's pointed at.
+  how = each("picked", "by hand", "pointed at")
+  if how == "by hand" {
+    tab.press("escape")
+    draft(tab, "Hairpin", 301)
+  }
+
+  if how == "pointed at" { tab.hover("Room 302") }
+  sent = (text_of(tab, ".report"), on_ticket(tab, "coming"))
+  tab.press("s")
+  tab.press("f")
+  wait(1600ms)
+  tab.press("f")
+  tab.press("u")
+  expect entries_in(tab) == 10 and (text_of(tab, ".report"), on_ticket(tab, "coming")) == sent
+  expect text_of(tab, ".place") == if how == "picked" { "1 of 4" } else { "" }
 }

@@ -4,8 +4,8 @@ import ./night { Night }
 
 const calls_per_round = 2
 
-// The turn on which you rang.
-pub data Call { round_number: Int, laps: Int }
+// The turn on which you rang, and whether a take-back has since undone that turn.
+pub data Call { round_number: Int, laps: Int, is_undone: Bool = false }
 
 // One night's calls. Those of earlier rounds are kept, so that none is ever handed back.
 pub type Calls { pub readonly made: List<Call> = [] }
@@ -47,4 +47,15 @@ pub fn Calls.ring(edit self, night: Night) {
   }
 
   if @can_ring(night) { @made.push(call_now(night)) }
+}
+
+// For a night that has just gone back a turn. A call on a later turn stays spent, but it mustn't
+// pay for a second list when that lap comes round again.
+pub fn Calls.undo_after(edit self, night: Night) {
+  now = call_now(night)
+  @made = @made.map(call => if call.round_number == now.round_number and call.laps > now.laps {
+    Call { ..call, is_undone: true }
+  } else {
+    call
+  })
 }
