@@ -18,6 +18,7 @@ var latest = @diary.value?.replay() else fresh_night()
 pub var is_first_visit = @diary.value is none
 pub var flight: Flight? = none
 pub var flight_time = 0.0
+var is_behind = false
 
 pub live night = if @flight is some(flight) { flight.before } else { @latest }
 pub live round = @night.round
@@ -126,12 +127,20 @@ fn save() {
   // A call that this tab hasn't heard of is only in storage, and one that couldn't be saved is only
   // here. Asking the slot to look would also catch up, in the middle of a move.
   stored = json.try_decode<Diary>(Storage.get(:local, "night") else "")
+  taken_back = take_backs_in(@diary.value, @latest)
+
+  // Saving over a take-back that this tab has missed would bring that move back.
+  if take_backs_in(stored, @latest).rounds.size > taken_back.rounds.size {
+    @is_behind = true
+    return
+  }
+
   (here, there) = (calls_in(@diary.value, @latest), calls_in(stored, @latest))
   @diary.set(
     Diary.of_night(
       @latest,
       calls: if there.made.size > here.made.size { there } else { here },
-      take_backs: take_backs_in(@diary.value, @latest),
+      take_backs: taken_back,
     )
   )
 }
@@ -145,6 +154,14 @@ fn catch_up() {
   @latest = saved.replay() else return
   @is_first_visit = false
   @flight = none
+}
+
+// A save that finds this tab behind leaves it to catch up here, once the move is over.
+task look_again {
+  run while @is_behind
+
+  @diary.read_again()
+  @is_behind = false
 }
 
 task fly {

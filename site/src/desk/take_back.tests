@@ -1,5 +1,7 @@
+import json
+import random
 import test_tabs { BrowserTab, becomes_true, css, open_tab, wait }
-import ../helpers { draft, on_ticket, open_game, play_moves, send_and_skip, text_of }
+import ../helpers { draft, on_ticket, open_game, play_moves, saved_diary, send_and_skip, text_of }
 
 with test_tabs
 
@@ -247,4 +249,96 @@ test "the move comes back as the porter's pick only if it was that when you sent
   tab.press("u")
   expect entries_in(tab) == 10 and (text_of(tab, ".report"), on_ticket(tab, "coming")) == sent
   expect text_of(tab, ".place") == if how == "picked" { "1 of 4" } else { "" }
+}
+
+// The save of a night in which you've taken back your first move, the hairpin in 103.
+fn save_after_a_take_back() -> Text {
+  tab = open_game(browser: "another")
+  play_moves(tab, [("Hairpin", 103)])
+  tab.click(button)
+  json.encode(saved_diary(tab))
+}
+
+test "a tab that hasn't heard of a take-back can't bring the move back, or take back another" {
+  save = save_after_a_take_back()
+  tab = open_game()
+  draft(tab, "Hairpin", 103)
+  tab.click("Send it")
+  tab.click("Skip the lap")
+  next = each("reply", "move", "take back")
+  if next != "reply" {
+    wait(1600ms)
+    tab.click("Skip the lap")
+    draft(tab, "Fork", 103)
+  }
+
+  tab.store(:local, "night", save, is_heard: false)
+  match next {
+    "reply" => wait(1600ms)
+    "move" => tab.click("Send it")
+    else => tab.click(button)
+  }
+
+  expect tab.stored(:local, "night") == save and tab.is_disabled("Skip the lap")
+  expect tallies(tab).starts_with("Lap 1/12") and tile_in(tab, 103) == "bare ducts"
+
+  play_moves(tab, [("Hairpin", 301)])
+  expect tallies(tab).starts_with("Lap 3/12") and saved_diary(tab).moves.size == 2
+  expect_no_take_back(tab)
+}
+
+test "a take-back is still counted when the browser has no room to save it" {
+  tab = open_game()
+  play_moves(tab, [("Hairpin", 103)])
+  tab.set_storage_full(true)
+  tab.click(button)
+  expect tallies(tab).starts_with("Lap 1/12")
+  send_and_skip(tab)
+  expect tallies(tab).starts_with("Lap 3/12")
+  expect_no_take_back(tab)
+}
+
+test "whatever is done in two tabs, only a take-back undoes moves, and only once in a round" {
+  set_time_limit(300s)
+  var rng = random.new(each(0..4)), rounds_gone_back = List<Int>()
+  tabs = [open_game(), second_tab()]
+  for tab in tabs { tab.set_frame_rate(10) }
+
+  for _ in 0..90 {
+    (tab, before) = (tabs[rng.below(2)], saved_diary(tabs[0]))
+    tab.show()
+    choice = rng.below(10)
+    match choice {
+      0 => for it in tabs {
+        it.show()
+        it.press("u")
+      }
+      1 => tab.press("u")
+      2 => tab.hide()
+      3 => tab.reload()
+      4 | 5 => tab.press("f")
+      6 | 7 => wait(1600ms)
+      else => {
+        tab.press("escape")
+        if tab.is_visible("Next round") { tab.click("Next round") }
+        draft(tab, ["Hairpin", "Fork", "Twist"][rng.below(3)], rng.between(101, 105))
+        tab.press("s")
+      }
+    }
+
+    after = saved_diary(tabs[0])
+    expect after.earlier_winners.starts_with(before.earlier_winners)
+    if after.earlier_winners == before.earlier_winners
+        and not after.moves.starts_with(before.moves) {
+      expect choice <= 1 and before.moves.size % 2 == 0
+      expect after.moves == before.moves[..before.moves.size - 2]
+      expect not rounds_gone_back.has(after.earlier_winners.size)
+      rounds_gone_back.push(after.earlier_winners.size)
+    }
+  }
+
+  for tab in tabs { tab.show() }
+  wait(30s)
+  expect not rounds_gone_back.is_empty()
+  expect text_of(tabs[0], ".tallies, .spike") == text_of(tabs[1], ".tallies, .spike")
 }
