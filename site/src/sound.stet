@@ -16,6 +16,7 @@ pub fn wake() {
 
 live is_blowing = game.flight is not none
 live laps = game.position.laps
+var laps_announced = 0
 
 task sigh {
   run while @is_blowing
@@ -30,7 +31,10 @@ task sigh {
 task announce {
   restart on @laps
 
-  if @laps == 0 { return }
+  // Going back by a take-back ends no lap, and puts out no lights.
+  has_gone_back = @laps < @laps_announced
+  @laps_announced = @laps
+  if @laps == 0 or has_gone_back { return }
   if @laps % laps_per_floor == 0 { tone(90.0, volume: 0.3, length: 0.5, fall: 0.4) }
   match game.verdict?.winner() {
     some(:you) => chime([523.3, 659.3, 784.0, 1046.5])

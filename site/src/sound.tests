@@ -1,5 +1,6 @@
 import test_tabs { BrowserTab, wait }
-import ./helpers { draft, open_game }
+import ./helpers { draft, open_game, open_night, text_of }
+import ./rules/night { Night }
 
 with test_tabs, Speaker = FakeSpeaker {}
 
@@ -70,4 +71,24 @@ test "a tab in the background follows the night in silence, and sounds once it's
 
   // The first tab is still showing too. It has no lap to fly, so it announces the win at once.
   expect heard() == "sigh, slip, sigh, sigh, thud, win, thud, win"
+}
+
+test "a take-back is silent, even if it goes back to the lap on which a floor went dark" {
+  set_time_limit(120s)
+  var night = Night(1)
+  for _ in 0..8 {
+    position = copy night.round.position
+    idle = position.choices().first_where(it => it.made == position.sandwich) else panic("no move")
+    expect night.round.play(idle.move) is not none
+  }
+
+  tab = open_night(night)
+  tab.click("Sound")
+  tab.click("Take it back")
+  wait(5s)
+  expect text_of(tab, ".tallies li").starts_with("Lap 7/12") and Speaker.play.calls.size == 0
+
+  tab.click("Send it")
+  tab.click("Skip the lap")
+  expect heard() == "sigh, slip"
 }
