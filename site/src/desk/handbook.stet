@@ -108,4 +108,11 @@ view Rules() {
     " room where it can be made. He hasn't spoken to the basement since 1987, and doesn't know what"
     " it wants."
   </p>
+  <p>
+    <strong>"Second thoughts."</strong>
+    " Once in a round, on your turn, you may take back your last move and the basement's reply."
+    " An unused take-back doesn't carry over, and a round that's over stays over. Everything goes"
+    " back to how it stood, your move is penciled in again, and the basement forgets that you ever"
+    " sent it. Only Mr. Tibbs remembers, so a call that you've made stays spent."
+  </p>
 }

@@ -1,4 +1,4 @@
-// Your second chance. It stands apart from the levers, where a slip of the thumb can't spend it.
+// Your second chance. It stands apart from the levers, so a thumb that misses one won't spend it.
 import icons { Icon }
 import ../game
 import ../workbench

@@ -342,3 +342,32 @@ test "whatever is done in two tabs, only a take-back undoes moves, and only once
   expect not rounds_gone_back.is_empty()
   expect text_of(tabs[0], ".tallies, .spike") == text_of(tabs[1], ".tallies, .spike")
 }
+
+test "the button is in sight on a laptop, fits a phone, and leaves the keys working" {
+  set_time_limit(120s)
+  tab = open_game()
+  play_moves(tab, [("Hairpin", 103)])
+
+  // This refusal is one of the longest that the tray shows.
+  draft(tab, "Fork", 104)
+  for width in [1366, 390] {
+    tab.resize(width, 768)
+    box = tab.bounding_box(button)
+    expect box.x >= 0.0 and box.x + box.width <= F64(width)
+    expect not tab.overflows_horizontally(css("html"))
+    if width == 1366 { expect box.y >= 0.0 and box.y + box.height <= 768.0 }
+  }
+
+  // The click leaves the focus on a button that's disabled.
+  tab.click(button)
+  tab.press("s")
+  expect text_of(tab, ".report") == "You laid the hairpin in room 103. The blower sighs."
+}
+
+test "the handbook explains the take-back, and its key" {
+  tab = open_game()
+  tab.click("Rules")
+  expect tab.texts(css("dialog p")).any(it => it.starts_with("Second thoughts. Once in a round"))
+  tab.click(css("dialog summary"))
+  expect tab.has_text(css("dialog dl"), button)
+}
