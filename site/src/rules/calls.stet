@@ -52,6 +52,17 @@ pub fn Calls.ring(edit self, night: Night) {
 // For a night that has just gone back a turn. A call on a later turn stays spent, but it mustn't
 // pay for a second list when that lap comes round again.
 pub fn Calls.undo_after(edit self, night: Night) {
+  // No call is handed back, and none is left to pay for a list on a later turn of this round.
+  spec number = night.earlier_winners.size + 1
+  spec laps = night.round.position.laps
+  claim @made.map(call => call.round_number) == (old @made).map(call => call.round_number)
+  claim every call in @made {
+    call.round_number != number or call.laps <= laps or call.is_undone
+  }
+
+  // The list of the turn that you go back to is there just if it was before.
+  claim @has_rung(night) == (old self).has_rung(night)
+
   now = call_now(night)
   @made = @made.map(call => if call.round_number == now.round_number and call.laps > now.laps {
     Call { ..call, is_undone: true }

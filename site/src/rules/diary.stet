@@ -41,14 +41,31 @@ pub fn take_backs_in(saved: Diary?, night: Night) -> TakeBacks {
 
 // It's none if no night could have gone this way.
 pub fn Diary.replay(self) -> Night? {
+  claim if result is some(it) {
+    it.seed == @seed
+      and it.earlier_winners == @earlier_winners
+      and it.round.turns.map(turn => turn.move) == @moves
+  }
+
   var night = try Night.after_rounds(@seed, @earlier_winners)
-  for move in @moves { _ = try night.round.play(move) }
+  for index, move in @moves {
+    invariant night.seed == @seed and night.earlier_winners == @earlier_winners
+    invariant night.round.turns.map(turn => turn.move) == @moves[..index]
+
+    _ = try night.round.play(move)
+  }
+
   night
 }
 
 // Your calls have no say in the night, which is all that the basement's moves and slips come from.
 pub proof fn replay_ignores_the_calls(diary: Diary, other_calls: Calls) {
   claim diary.replay() == Diary { ..diary, calls: other_calls }.replay()
+}
+
+// Nor does the record of your take-backs.
+pub proof fn replay_ignores_the_take_backs(diary: Diary, others: TakeBacks) {
+  claim diary.replay() == Diary { ..diary, take_backs: others }.replay()
 }
 
 // Whether the only move that it adds to this night is the basement's next.
