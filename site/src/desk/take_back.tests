@@ -151,6 +151,22 @@ test "an older save has its take-back, and a rotation comes back with the wrench
   expect text_of(tab, ".appraisal") == "No crumbs. It's been round before."
 }
 
+fn desk_of(tab: BrowserTab) -> (Text, List<Text>, Int) {
+  notes = List.filled_by(24, index => tab.name_of(css(".notes li:nth-child({index + 1}) svg")))
+  (text_of(tab, ".ticket, .tray, .spike, .notes"), notes, tab.count(css(".notes .exposed")))
+}
+
+test "your notes, their rings and the rest of the desk read just as they did before you sent it" {
+  tab = open_game()
+  play_moves(tab, [("Hairpin", 103)])
+  draft(tab, "Fork", 103)
+  before = desk_of(tab)
+  send_and_skip(tab)
+  expect desk_of(tab).1 != before.1
+  tab.click(button)
+  expect desk_of(tab) == before
+}
+
 test "a move can't be taken back once the round is over, whoever took it" {
   tab = open_game()
   (moves, winner) = each(

@@ -23,8 +23,7 @@ pub fn TakeBacks.can_take_back(self, night: Night) -> Bool {
 
 // Undoes your last move and its reply, and returns your move. It's none if you can't take it back.
 pub fn TakeBacks.take_back(edit self, edit night: Night) -> Move? {
-  // It works just on your turn, after a move and its reply, in a round that's on and hasn't had
-  // one.
+  // It works just on your turn, after a move and its reply, and once in a round that's still on.
   spec round = old night.round
   spec number = (old night).earlier_winners.size + 1
   spec is_your_turn = round.verdict() is none and round.position.laps % 2 == 0
