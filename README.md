@@ -66,7 +66,7 @@ The other orders share all the odds, by how well they explain its moves. When yo
 
 - Everything goes back to how it stood just before you sent that move, and the basement forgets it.
 - The move is penciled in again with its tool, which is the wrench for a rotation. It replaces any draft that you had, and is an ordinary draft itself.
-- The porter's calls are the one thing that isn't handed back, since you never get more than two in a round. If you had rung on the turn that's undone, that call stays spent and its list is gone, even if you send the same move again. If you had rung on the turn that you go back to, that list returns at no cost.
+- The porter's calls are the one thing that isn't handed back, since you never get more than two in a round. If you had rung on the turn that's undone, that call stays spent and its list is gone, even if you send the same move again. If you had rung on the turn that you go back to, that list returns at no cost. A move that you picked from it comes back as his pick, unless you've reloaded since.
 - The night is saved as it now stands, and every tab follows it, though only this one gets the penciled move. A tab that hasn't yet heard of the take-back catches up when it next moves, and that move is dropped.
 - A night that was saved before there were take-backs has its one unused. If the browser can't save, a reload loses a take-back along with the moves, and hands it back.
 
@@ -84,13 +84,16 @@ These hold for every call that returns. Working out a lap, and whether a move is
 - **The basement takes any win that's there,** once it has had its polite moves. Before that it only wins if every legal move would (`opponent.stet`).
 - **A preview comes true.** The lap that follows a move equals that move's preview, in its route, its timing and the sandwich that it leaves (`round.stet`). The page sends only the move that's drafted, only on your turn, and the lap that it launches is that draft's preview (`workbench.stet`, `game.stet`). Drawing it is only tested.
 - **An arrow never sends a move, and drafts one only on your turn** (`keys.stet`, `workbench.stet`). Which key does which job is only tested.
-- **The basement can't peek.** Swap your order for any other, and until somebody is served, each move is recorded the same, and the basement's next move and its slips stay the same (`round.stet`, `opponent.stet`, `spike.stet`). The page plays just that move for it, and only on its turn, which is checked on every call. Nothing else on the page makes a move, apart from loading a save, such as another tab's (`game.stet`, `app.stet`). The odds and rings that are worked out for your notes are as blind to its order (`suspicions.stet`).
+- **The basement can't peek.** Swap your order for any other, and until somebody is served, each move is recorded the same, and the basement's next move and its slips stay the same (`round.stet`, `opponent.stet`, `spike.stet`). The page plays just that move for it, and only on its turn, which is checked on every call. Nothing else on the page makes a move, apart from loading a save, such as another tab's, and a take-back, which plays the earlier moves again (`game.stet`, `app.stet`). The odds and rings that are worked out for your notes are as blind to its order (`suspicions.stet`).
 - **The notes rule out just the orders listed above, and never the basement's real one,** in a round where it has chosen its own moves. An order that's ruled out gets no odds (`suspicions.stet`). That every other order does get some is only tested.
 - **Its reply never serves an order that the notes didn't count as a danger** (`suspicions.stet`). Drawing the rings and adding up the risk are only tested.
 - **The porter lists each sandwich that you can make, once, and no other.** Each move of an entry is legal and makes its sandwich, and no legal move makes it at a lower risk than the entry's first (`advice.stet`). Risks and crumbs are worked out by the same functions as your notes and the ticket use. The order of the entries, of the later rooms and of ties is only tested, and so is drawing the list.
 - **The tool and turns that picking leaves are those that draft the porter's move,** and it sends nothing (`workbench.stet`, `drafts.stet`). That the page hands over the right move, and that every legal move has such turns, is only tested.
 - **A night's record never has more than two calls in a round,** and a call is added just when it's your turn, you have one left and you haven't rung on that turn (`calls.stet`). That reloads and other tabs keep the record is only tested.
 - **The porter carries no tales.** Swap the basement's order for any other, and his list is the same (`advice.stet`). A save brings back the same night whatever calls it has, and the basement's moves and slips come from that night alone (`diary.stet`, `game.stet`).
+- **The basement forgets a move that you take back.** Wherever legal moves have led, taking back a move and its reply leaves the very night that was there before, and gives back that move (`take_backs.stet`). The basement's moves and slips come from that night alone, and a save brings back the same night whatever take-backs it records (`diary.stet`). That the earlier moves can be played again is checked on every call. That the page shows and saves that night, and pencils the move in, is only tested.
+- **A night's record never has two take-backs in a round,** and a move is taken back just when it's your turn, you've moved, the round is still on and it has had none. It never changes who took the earlier rounds (`take_backs.stet`). That the page refuses during a lap, and that reloads and other tabs keep the record, is only tested.
+- **Undoing a turn's calls hands none back,** leaves none to pay for a list on a later turn, and keeps the one for the turn that you go back to (`calls.stet`). That the page does so at each take-back is only tested.
 - **You're served exactly when the sandwich is your order,** and no move changes either order. If nobody is served in twelve laps, the most crumbs take the round, and a tie is yours (`round.stet`).
 - **The crumbs and the score add up as the rules say,** and three rounds take the night (`round.stet`, `night.stet`).
 - **Nothing is sent to the speaker while the sound is off, or from a tab in the background** (`sound.stet`, `app.stet`), and only `speaker.stet` can use the browser's audio (`package.stet`). That the right sounds do start is only tested.
@@ -103,20 +106,20 @@ The claims about what the page drafts, sends and sounds rest on Stet's model of 
 - That each round's first tubes work, that there are always two orders to deal, that neither gives the other away, and that nothing else makes the deal or the basement panic.
 - How good the deductions and the blocking are.
 - That a save brings back the same night. Loading checks that its moves are legal, and not that the basement would have chosen them, so the notes can be wrong in a save that was edited by hand.
-- That one tab never undoes another's moves. Two tabs are played at random.
+- That one tab never undoes another's moves, except by a round's one take-back. Two tabs are played at random, and another is made to miss a take-back.
 - Where an arrow takes you. Random clicks, hovers and keys, in both players' turns, are compared with a model.
 - The porter's whole list, with its order and its ties. On each of your turns in five rounds, it's compared with a model that tries every tool in every room. Two tabs ring, move and reload at random, and others are made to miss each other's saves.
 - That the slips don't contradict themselves.
 - The notes' odds. Random rounds are played against a basement for each order that it could hold.
 - Everything that's drawn, and that the page does send your move and the basement does answer. Page tests read back the ticket, the strands, the flying sandwich, the slips and the notes. One drafts whole rounds by random clicks, hovers and keys, and compares what was on show with what was sent. Another makes the same clicks in nights that deal you different orders, and compares the replies and slips.
 
-The porter tries every reply to every move, in a worker. That was timed by hand in Chromium, at 0.7 seconds on a first lap, and up to 1.4 on the heaviest boards that a search found. It hasn't been timed on a phone, or heard through a real screen reader.
+The porter tries every reply to every move, in a worker. That was timed by hand in Chromium, at 0.7 seconds on a first lap, and up to 1.4 on the heaviest boards that a search found. It hasn't been timed on a phone, or heard through a real screen reader. A take-back on lap 11, which has the most moves to play again, took about a tenth of a second.
 
 Tests check which sounds start, with the sound on and off and in a hidden tab. Another runs them in Chromium, but nobody has listened to them.
 
 ## The code
 
-In site/src, `rules/` and `basement/` have no vars or views. `game.stet` holds the night and `workbench.stet` the move that you're drafting. `scene/` draws the building, and `desk/` the panels beside it. The porter's list is worked out in `desk/advice.stet`, and your calls are counted in `rules/calls.stet`.
+In site/src, `rules/` and `basement/` have no vars or views. `game.stet` holds the night and `workbench.stet` the move that you're drafting. `scene/` draws the building, and `desk/` the panels beside it. The porter's list is worked out in `desk/advice.stet`, and your calls are counted in `rules/calls.stet`. A move is taken back in `rules/take_backs.stet`.
 
 `rules/proofs/` has the longer proofs about laps, and none of it is built. Start with `steps.stet`, which says what a lawful lap is. `ending.stet` shows that one ends, and `following.stet` that neither the order of its steps nor a junction that empties a bottom corner can send it astray.
 
