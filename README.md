@@ -72,33 +72,51 @@ The other orders share all the odds, by how well they explain its moves. When yo
 
 ## What's proved
 
-These hold for every call that returns. Working out a lap, and whether a move is legal, is also proved to end and never to panic.
+The proofs are about the rules, and about the few things that the page is said to do below. The rest of the page is only tested: what it draws, which key or button does which job, that it does act when you ask, and what it saves and shares between tabs. The claims about the page rest on Stet's model of a page's vars, which is experimental.
+
+Working out a lap, and whether a move is legal, is proved to end and never to panic. The other proofs say only that an answer is right if one comes.
+
+### Moves and laps
 
 - **No layer is lost or duplicated.** On any board, a lap that gets home delivers exactly the layers that set out, and between laps the sandwich has each filling once (`lap.stet`, `position.stet`).
-- **A move is legal only if every piece gets home.** A lap counts as home only when all its layers are at the outlet to the desks. Both players' moves go through one function, and a refused move changes nothing (`position.stet`, `round.stet`).
-- **No move is wrongly refused.** If it changes an office, keeps to the rules on warm and dark rooms, and its pieces could get home by moving in some order, it's legal (`position.stet`, `lap.stet`). That takes a junction's waiting as given, even for a lone slice that would never come. Which way each tile sends a piece, and the reason that's given for a refusal, are only tested.
+- **A move is legal only if every piece gets home,** with all the layers at the outlet to the desks. That goes for both players, and a refused move changes nothing (`position.stet`, `round.stet`).
+- **No move is wrongly refused.** A move is legal if it changes an office, keeps to the rules on warm and dark rooms, and lets every piece get home (`position.stet`, `lap.stet`). A junction's waiting is taken as given, even for a lone slice that would never come. Which way each tile sends a piece, and the reason that's given for a refusal, are only tested.
 - **A move changes its own room and no other.** It leaves that room warm, counts as one lap, adds its sandwich to those that have been round, and is recorded as it happened (`position.stet`, `round.stet`).
-- **There's always a legal move** until the twelfth lap is over, and the move that the basement picks is legal (`position.stet`, `opponent.stet`). That a round's first tubes work is checked as it's dealt.
-- **What's within reach is exactly what legal moves can make** (`position.stet`). The deal, the basement and your notes all go by that.
+- **There's always a legal move** until the twelfth lap is over (`position.stet`). That a round's first tubes work is checked as it's dealt.
+- **The list of what can be made next has just the sandwiches that legal moves make** (`position.stet`). The deal, the basement and your notes all go by it.
+- **A preview comes true.** The lap that follows a move has its preview's route, timing and sandwich (`round.stet`). The page sends only the move that's drafted, and only on your turn (`workbench.stet`, `game.stet`).
+- **An arrow never sends a move, and drafts one only on your turn** (`keys.stet`, `workbench.stet`).
+
+### Winning
+
 - **Each deal is fair.** The two orders differ, and neither is the first sandwich or one that the first move could make (`night.stet`).
-- **The basement takes any win that's there,** once it has had its polite moves. Before that it only wins if every legal move would (`opponent.stet`).
-- **A preview comes true.** The lap that follows a move equals that move's preview, in its route, its timing and the sandwich that it leaves (`round.stet`). The page sends only the move that's drafted, only on your turn, and the lap that it launches is that draft's preview (`workbench.stet`, `game.stet`). Drawing it is only tested.
-- **An arrow never sends a move, and drafts one only on your turn** (`keys.stet`, `workbench.stet`). Which key does which job is only tested.
-- **The basement can't peek.** Swap your order for any other, and until somebody is served, each move is recorded the same, and the basement's next move and its slips stay the same (`round.stet`, `opponent.stet`, `spike.stet`). The page plays just that move for it, and only on its turn, which is checked on every call. Nothing else on the page makes a move, apart from loading a save, such as another tab's, and a take-back, which plays the earlier moves again (`game.stet`, `app.stet`). The odds and rings that are worked out for your notes are as blind to its order (`suspicions.stet`).
-- **The notes rule out just the orders listed above, and never the basement's real one,** in a round where it has chosen its own moves. An order that's ruled out gets no odds (`suspicions.stet`). That every other order does get some is only tested.
-- **Its reply never serves an order that the notes didn't count as a danger** (`suspicions.stet`). Drawing the rings and adding up the risk are only tested.
-- **The porter lists each sandwich that you can make, once, and no other.** Each move of an entry is legal and makes its sandwich, and no legal move makes it at a lower risk than the entry's first (`advice.stet`). Risks and crumbs are worked out by the same functions as your notes and the ticket use. The order of the entries, of the later rooms and of ties is only tested, and so is drawing the list.
-- **The tool and turns that picking leaves are those that draft the porter's move,** and it sends nothing (`workbench.stet`, `drafts.stet`). That the page hands over the right move, and that every legal move has such turns, is only tested.
-- **A night's record never has more than two calls in a round,** and a call is added just when it's your turn, you have one left and you haven't rung on that turn (`calls.stet`). That reloads and other tabs keep the record is only tested.
-- **The porter carries no tales.** Swap the basement's order for any other, and his list is the same (`advice.stet`). A save brings back the same night whatever calls it has, and the basement's moves and slips come from that night alone (`diary.stet`, `game.stet`).
-- **The basement forgets a move that you take back.** Wherever legal moves have led, taking back a move and its reply leaves the very night that was there before, and gives back that move (`take_backs.stet`). The basement's moves and slips come from that night alone, and a save brings back the same night whatever take-backs it records (`diary.stet`). That the earlier moves can be played again is checked on every call. That the page shows and saves that night, and pencils the move in, is only tested.
-- **A night's record never has two take-backs in a round,** and a move is taken back just when it's your turn, you've moved, the round is still on and it has had none. It never changes who took the earlier rounds (`take_backs.stet`). That the page refuses during a lap, and that reloads and other tabs keep the record, is only tested.
-- **Undoing a turn's calls hands none back,** leaves none to pay for a list on a later turn, and keeps the one for the turn that you go back to (`calls.stet`). That the page does so at each take-back is only tested.
 - **You're served exactly when the sandwich is your order,** and no move changes either order. If nobody is served in twelve laps, the most crumbs take the round, and a tie is yours (`round.stet`).
 - **The crumbs and the score add up as the rules say,** and three rounds take the night (`round.stet`, `night.stet`).
-- **Nothing is sent to the speaker while the sound is off, or from a tab in the background** (`sound.stet`, `app.stet`), and only `speaker.stet` can use the browser's audio (`package.stet`). That the right sounds do start is only tested.
 
-The claims about what the page drafts, sends and sounds rest on Stet's model of a page's vars, which is experimental.
+### The basement and your notes
+
+- **The basement's move is legal, and it takes any win that's there** once it has had its polite moves. Before that it only wins if every legal move would (`opponent.stet`).
+- **The basement can't peek.** Swap your order for any other, and its moves and slips stay the same until somebody is served (`round.stet`, `opponent.stet`, `spike.stet`). The page plays just the move that it picks, and checks every time that it's the basement's turn. No other move is ever played but yours, apart from replaying a round to load a save or to take a move back (`game.stet`, `app.stet`).
+- **Your notes can't peek either.** While a round is on, their odds and rings are the same whatever the basement's order is (`suspicions.stet`).
+- **The notes give no odds to the orders listed under "Your notes".** The basement's real order is never one of those, as long as it has chosen its own moves (`suspicions.stet`). It's only tested that every other order gets some odds, and so that the notes never say "no" to the real one.
+- **The notes know which orders a move puts in danger.** The basement's reply never serves any other (`suspicions.stet`). Ringing those orders, and adding up their odds as the risk, are only tested.
+
+### The porter
+
+- **He lists each sandwich that you can make, once, and no other.** Each move that he offers is legal and makes its sandwich, and an entry's first move has the lowest risk of any that makes it (`advice.stet`). His risks and crumbs are those of your notes and the ticket, right or wrong. The order of the entries, of the later rooms and of ties is only tested.
+- **When he pencils a move in, it has the right tool and lies the right way,** and nothing is sent (`workbench.stet`, `drafts.stet`). That picking an entry always pencils in that entry's move is only tested.
+- **A night never records more than two calls in a round.** A call is spent just when you ring on your turn, with one left, and haven't yet rung on that turn (`calls.stet`).
+- **He carries no tales.** His list is the same whatever the basement's order is (`advice.stet`), and the calls in a save have no effect on the basement's moves or slips (`diary.stet`, `game.stet`). That ringing changes nothing but your calls is only tested.
+
+### Taking a move back
+
+- **The basement forgets a move that you take back.** In any night that could be loaded from a save, taking back a move and its reply leaves exactly the night that was there before, and gives you that move (`take_backs.stet`). The record of the take-back has no effect on the basement's moves or slips (`diary.stet`). A take-back deals the round again and replays the earlier moves, and checks every time that they're legal. That the deal is the one that you were playing is only tested.
+- **A night never records two take-backs in a round.** One is allowed just when it's your turn, you've moved, the round is still on and it has had none. It never changes who took the earlier rounds (`take_backs.stet`). That it's refused during a lap is only tested.
+- **Undoing a turn hands back none of the porter's calls.** A call on that turn buys no list later, and one on the turn that you go back to keeps its list (`calls.stet`). That each take-back applies this rule is only tested.
+
+### Sound
+
+- **No sound starts while the sound is off, or in a tab in the background** (`sound.stet`, `app.stet`). Only `speaker.stet` can use the browser's audio (`package.stet`). That the right sounds do start is only tested.
 
 ## What's only tested
 
@@ -106,7 +124,7 @@ The claims about what the page drafts, sends and sounds rest on Stet's model of 
 - That each round's first tubes work, that there are always two orders to deal, that neither gives the other away, and that nothing else makes the deal or the basement panic.
 - How good the deductions and the blocking are.
 - That a save brings back the same night. Loading checks that its moves are legal, and not that the basement would have chosen them, so the notes can be wrong in a save that was edited by hand.
-- That one tab never undoes another's moves, except by a round's one take-back. Two tabs are played at random, and another is made to miss a take-back.
+- That a tab which hears of each save never undoes another's moves, except by a round's one take-back. Two tabs are played at random, and another is made to miss a take-back. A tab that has missed ordinary moves does overwrite them when it next saves.
 - Where an arrow takes you. Random clicks, hovers and keys, in both players' turns, are compared with a model.
 - The porter's whole list, with its order and its ties. On each of your turns in five rounds, it's compared with a model that tries every tool in every room. Two tabs ring, move and reload at random, and others are made to miss each other's saves.
 - That the slips don't contradict themselves.
