@@ -1,7 +1,7 @@
 import json
-import test_tabs { BrowserTab, css, wait }
+import test_tabs { BoundingBox, BrowserTab, becomes_true, css, wait }
 import ../basement/opponent { manner_in, reply }
-import ../helpers { in_scene, open_game, play_moves, text_of }
+import ../helpers { draft, in_scene, open_game, play_moves, saved_diary, text_of }
 import ../rules/diary { Diary }
 import ../rules/night { Night }
 import ../rules/sandwich { crumbs_for }
@@ -80,4 +80,66 @@ test "the third round won ends the night, and another night can be started" {
   expect text_of(tab, "dialog h2") == title and points(tab) == score
   tab.click(css("dialog button", text: "Work late again"))
   expect text_of(tab, ".stamp") == "Round 1" and points(tab) == (0, 0)
+}
+
+type Pointer = mouse | finger
+
+// Lets the round's last lap end by itself, and returns where "Skip the lap" was during it.
+fn aim_at_skip(tab: BrowserTab) -> BoundingBox {
+  tab.set_frame_rate(10)
+  tab.hover("Skip the lap")
+  spot = tab.bounding_box("Skip the lap")
+  expect becomes_true(20s, () => text_of(tab, ".report") == "The round is over.")
+  spot
+}
+
+// Clicks or taps the middle of a spot in the window, whatever is there by now.
+fn press_at(tab: BrowserTab, spot: BoundingBox, pointer: Pointer) {
+  page = tab.bounding_box(css("html"))
+  (x, y) = (spot.x + spot.width / 2.0 - page.x, spot.y + spot.height / 2.0 - page.y)
+  if pointer == :mouse {
+    tab.point_at(css("html"), x, y)
+    tab.pointer_down()
+    tab.pointer_up()
+  } else {
+    tab.finger_down(css("html"), x, y)
+    tab.finger_up()
+  }
+}
+
+test "a click or a tap just too late to skip the last lap doesn't start a new night" {
+  set_time_limit(120s)
+  (width, pointer) = each((1280, Pointer.mouse), (390, Pointer.finger))
+  tab = open_game(save: `{"seed": 1, "earlier_winners": ["you", "you"]}`)
+  tab.resize(width, 800)
+  play_moves(tab, [("Hairpin", 102)])
+  draft(tab, "Hairpin", 403)
+  tab.click("Send it")
+  spot = aim_at_skip(tab)
+  wait(100ms)
+  press_at(tab, spot, pointer)
+  wait(1s)
+  expect saved_diary(tab).seed == 1 and saved_diary(tab).moves.size == 3
+  expect text_of(tab, "dialog h2") == "You take the night!"
+
+  tab.click(css("dialog button", text: "Work late again"))
+  expect text_of(tab, ".stamp") == "Round 1" and saved_diary(tab).seed != 1
+}
+
+test "a late click doesn't start the next round, which the tray offers once the dialog is closed" {
+  set_time_limit(120s)
+  tab = open_game()
+  play_moves(tab, [("Hairpin", 103)])
+  draft(tab, "Hairpin", 101)
+  tab.click("Send it")
+  spot = aim_at_skip(tab)
+  wait(600ms)
+  press_at(tab, spot, :mouse)
+  wait(1s)
+  expect saved_diary(tab).earlier_winners.is_empty()
+  expect text_of(tab, "dialog h2") == "Lunch is served!" and tab.count(css("dialog figure")) == 2
+
+  tab.press("escape")
+  tab.click("Next round")
+  expect text_of(tab, ".stamp") == "Round 2"
 }
