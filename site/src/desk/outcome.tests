@@ -34,12 +34,14 @@ test "you can serve the basement by mistake, and go on after closing the verdict
   expect text_of(tab, ".stamp") == "Round 2"
 }
 
+const to_crumbs: List<(Str, Int)> = [
+  ("Bend", 105), ("Bend", 405), ("Bend", 204), ("Bend", 202), ("Fork", 305), ("Twist", 105),
+]
+
 test "when the last floor goes dark, the crumbs are counted" {
   // Only two laps are new. Yours has the tomato in place, and the basement's its toast and cheese.
   tab = open_game()
-  play_moves(tab, [
-    ("Bend", 105), ("Bend", 405), ("Bend", 204), ("Bend", 202), ("Fork", 305), ("Twist", 105),
-  ])
+  play_moves(tab, to_crumbs)
   wait(1s)
   expect tab.count(css(".darkness.fallen")) == 4
   expect text_of(tab, "dialog h2") == "The basement's round, on crumbs"
@@ -95,14 +97,15 @@ fn aim_at_skip(tab: BrowserTab) -> BoundingBox {
 
 // Clicks or taps the middle of a spot in the window, whatever is there by now.
 fn press_at(tab: BrowserTab, spot: BoundingBox, pointer: Pointer) {
-  page = tab.bounding_box(css("html"))
-  (x, y) = (spot.x + spot.width / 2.0 - page.x, spot.y + spot.height / 2.0 - page.y)
+  front = css(if tab.count(css("dialog")) > 0 { "dialog" } else { "html" })
+  origin = tab.bounding_box(front)
+  (x, y) = (spot.x + spot.width / 2.0 - origin.x, spot.y + spot.height / 2.0 - origin.y)
   if pointer == :mouse {
-    tab.point_at(css("html"), x, y)
+    tab.point_at(front, x, y)
     tab.pointer_down()
     tab.pointer_up()
   } else {
-    tab.finger_down(css("html"), x, y)
+    tab.finger_down(front, x, y)
     tab.finger_up()
   }
 }
@@ -142,4 +145,55 @@ test "a late click doesn't start the next round, which the tray offers once the 
   tab.press("escape")
   tab.click("Next round")
   expect text_of(tab, ".stamp") == "Round 2"
+}
+
+// Each is a round's earlier winners, and your moves in it.
+table Ending | winners: List<Player> | moves: List<(Str, Int)> {
+  night      | [:you, :you]          | [("Hairpin", 102), ("Hairpin", 403)]
+  round      | []                    | [("Hairpin", 103), ("Hairpin", 101)]
+  lights_out | []                    | to_crumbs
+}
+
+// Plays until the round's last lap is flying, which at lights out is the basement's.
+fn fly_last_lap(tab: BrowserTab, ending: Ending) {
+  last = ending.moves.size - 1
+  play_moves(tab, ending.moves[..last])
+  (tool, room) = ending.moves[last]
+  draft(tab, tool, room)
+  tab.click("Send it")
+  if ending == :lights_out {
+    tab.click("Skip the lap")
+    wait(1600ms)
+  }
+}
+
+test "however a round ends, and however late you skip its last lap, the ending is there to read" {
+  set_time_limit(180s)
+  (ending, width, pointer) = each(
+    (Ending.lights_out, 1366, Pointer.mouse),
+    (Ending.night, 800, Pointer.mouse),
+    (Ending.round, 390, Pointer.finger),
+  )
+
+  tab = open_game(save: json.encode(Diary { seed: 1, earlier_winners: ending.winners }))
+  tab.resize(width, 834)
+  fly_last_lap(tab, ending)
+  spot = aim_at_skip(tab)
+  ended = saved_diary(tab)
+  for pause in List.filled(12, 100ms) + [1s, 1m] {
+    press_at(tab, spot, pointer)
+    expect saved_diary(tab) == ended
+    wait(pause)
+  }
+
+  press_at(tab, spot, pointer)
+  expect tab.count(css("dialog figure")) == 2
+
+  // On the tablet, the dialog's own button has come up at that spot.
+  expect width != 800 or tab.bounding_box(css("dialog button")).overlaps(spot)
+
+  // A click anywhere else outside the dialog closes it, and then the tray's button goes on.
+  press_at(tab, BoundingBox { x: 0.0, y: 0.0, width: 4.0, height: 4.0 }, pointer)
+  tab.click(if ending == :night { "Work late again" } else { "Next round" })
+  expect saved_diary(tab).moves.is_empty()
 }
