@@ -51,7 +51,7 @@ view Page() {
       if game.has_rung { <div class="porter-place"><Porter/></div> }
       <div class="notes-place"><Notes/></div>
     </div>
-    if game.verdict is some(verdict) { <Outcome verdict={verdict}/> }
+    if game.verdict is some(verdict) and not outcome.is_dismissed { <Outcome verdict={verdict}/> }
     if game.is_first_visit { <Invitation on.close={game.accept_invitation()}/> }
     <Tooltips/>
   </main>

@@ -2,11 +2,15 @@
 import widgets/dialog
 import ../basement/story
 import ../game
-import ../rules/night { rounds_to_win }
+import ../rules/night { Night, rounds_to_win }
 import ../rules/position { Player }
 import ../rules/round { Verdict }
 import ../scene/fillings { StackPicture }
 import ./spike { Paper }
+
+// The night as it stood when you last closed a round's dialog.
+var dismissed: Night? = none
+pub live is_dismissed = @dismissed == game.night
 
 table title_of(player: Player) -> Str {
   :you      => "You"
@@ -50,7 +54,7 @@ pub view Outcome(verdict: Verdict) {
 
   champion = game.night.champion()
 
-  <dialog.Dialog class="outcome" aria-label="The round is over" on.close={@is_open = false}>
+  <dialog.Dialog class="outcome" aria-label="The round is over" on.close={@dismissed = game.night}>
     <div class="contents">
       <h2>{headline(verdict, champion)}</h2>
       <div class="orders">
@@ -65,6 +69,7 @@ pub view Outcome(verdict: Verdict) {
       </Paper>
       <Score/>
       <Onward/>
+      <div class="skip-cover"></div>
     </div>
   </dialog.Dialog>
 }

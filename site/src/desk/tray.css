@@ -35,6 +35,7 @@ p { margin: 0; font-size: 0.875rem; line-height: 1.35 }
 
 .levers { display: grid; grid-template-columns: auto 1fr auto; gap: 0.4rem }
 .levers button:not(.primary) { background: var(--panel-edge) }
+.skip { anchor-name: --skip }
 
 @media (width < 720px) {
   .tools { grid-template-columns: repeat(7, minmax(0, 1fr)); gap: 0 }

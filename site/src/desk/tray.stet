@@ -53,7 +53,9 @@ pub view Tray() {
     >
       {status()}
     </p>
-    if game.verdict is none { <Levers/> } else { <Onward/> }
+
+    // The levers outlast the round, since a click may still be on its way to "Skip the lap".
+    if outcome.is_dismissed { <Onward/> } else { <Levers/> }
   </section>
 }
 
@@ -78,7 +80,7 @@ view Levers() {
       <Icon name={icons.wind}/>"Send it"
     </button>
     <button
-      class="icon"
+      class="icon skip"
       aria-label="Skip the lap"
       data-tip="Skip the lap"
       disabled={game.flight is none}
