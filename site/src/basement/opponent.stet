@@ -24,7 +24,9 @@ claim every number in 1..=5 {
 }
 
 // From round 2, it has more than one move to weigh against your chances.
-claim every number in 1..=5 { (manner_in(number).shortlist > 1) == (number >= 2) }
+claim every number in 1..=5 { manner_in(number).blocks() == (number >= 2) }
+
+fn Manner.blocks(self) -> Bool { @shortlist > 1 }
 
 pub fn Manner.is_polite_at(self, position: Position) -> Bool { position.laps / 2 < @polite_turns }
 
@@ -43,7 +45,23 @@ pub fn reply(round: Round, manner: Manner) -> Move {
     position.must_make(round.basement_order)
   }
 
+  // From round 2, it makes the order that its slip has just named only if that's its own, or if
+  // it has no choice.
+  spec named = deduce(round.turns_by(:you)).favorite()
+  claim if manner.blocks() and named is some(it) and position.after(result)?.sandwich == it {
+    wins or has_no_choice(position, it, round.basement_order, manner)
+  }
+
   choose(round.position, round.basement_order, round.turns_by(:you), manner)
+}
+
+// Every legal move makes this sandwich, or is a win that it's too polite to take.
+spec fn has_no_choice(position: Position, made: Stack, order: Stack, manner: Manner) -> Bool {
+  every move: Move {
+    if position.after(move) is some(next) {
+      next.sandwich == made or (next.sandwich == order and position.laps < 2 * manner.polite_turns)
+    }
+  }
 }
 
 // The basement can't peek. If your moves had been the same, so would its own, whatever your order.

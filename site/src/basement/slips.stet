@@ -14,6 +14,11 @@ const guesses: List<Guess> =
   [3, 0, 2, 1].flat_map(level => Filling.all.map(filling => Guess { filling, level }))
 
 pub fn deductions(round: Round, round_number: Int) -> List<Deduction> {
+  // `reply` keeps clear of this same favorite, and so of the order that the newest slip names.
+  claim if result.last() is some(newest) {
+    tells_favorite(newest.guess, deduce(round.turns_by(:you)))
+  }
+
   deductions_from(round.turns_by(:you), round_number: round_number)
 }
 
@@ -22,8 +27,14 @@ pub proof fn deductions_ignore_your_order(round: Round, number: Int, other_order
 }
 
 fn deductions_from(your_turns: [Turn], round_number: Int = 1) -> List<Deduction> {
+  claim if result.last() is some(newest) { tells_favorite(newest.guess, deduce(your_turns)) }
+
   var sent = List<Deduction>(), standing = List<Guess>()
   for index, turn in your_turns {
+    invariant if sent.last() is some(newest) {
+      tells_favorite(newest.guess, deduce(your_turns[..index]))
+    }
+
     hunch = deduce(your_turns[..index + 1])
     kind = turn.move.tile.kind()
     earlier_uses = your_turns[..index].count(earlier => earlier.move.tile.kind() == kind)
@@ -41,6 +52,12 @@ fn deductions_from(your_turns: [Turn], round_number: Int = 1) -> List<Deduction>
   sent
 }
 
+// Whether it names the hunch's favorite, or names no whole order if there isn't one.
+spec fn tells_favorite(guess: Str, hunch: Hunch) -> Bool {
+  order = hunch.favorite() else return not guess.starts_with("It's")
+  guess == "It's {describe(order)}, isn't it."
+}
+
 // Takes back each earlier guess that a rival has overtaken.
 fn retract(edit standing: List<Guess>, hunch: Hunch) -> List<Guess> {
   mistakes = standing.filter(guess => {
@@ -53,7 +70,9 @@ fn retract(edit standing: List<Guess>, hunch: Hunch) -> List<Guess> {
 
 // Names the whole order once that's likelier than not, and until then one more layer of it.
 fn venture(edit standing: List<Guess>, mistakes: [Guess], hunch: Hunch) -> (Text, Figure) {
-  if menu.first_where(order => hunch.chance_of(order) > 0.5) is some(order) {
+  claim tells_favorite(result.0, hunch)
+
+  if hunch.favorite() is some(order) {
     return ("It's {describe(order)}, isn't it.", hunch.figure_that(other => other == order))
   }
 
