@@ -33,6 +33,7 @@ It's written in Stet, whose pages are experimental. It has only been tried in Ch
 - A floor goes dark every three laps. There a tile can be rotated, but not laid.
 - Each of your laps earns a crumb for each layer that's in place, unless that sandwich has been round before. After twelve laps the most crumbs take the round, and a tie is yours.
 - The basement supposes that you like crumbs, and updates its odds on all 24 orders after each of your moves, so it can be bluffed. From round 2 it uses those odds to block you. It doesn't go for the win on its first move, or on its second in rounds 1 and 2, unless every legal move would win. After those polite moves, it always takes a win that's there.
+- From round 2, when its newest slip names a whole order, its reply doesn't make that sandwich. The exceptions are that it's the basement's own order, or that its legal moves and its politeness leave it no choice. It may still leave that order within your reach.
 - The basement learns only by watching. It starts with all 24 orders open, including its own and those that are never dealt, so a slip can name one of those. That way its slips don't hint at its own order.
 - A round ends with a dialog that shows both orders. You go on from there, or from the tray once you've closed it. Until it's closed, a click or a tap on the spot where **Skip the lap** is does nothing, even if the dialog's own button has come up there. Escape closes it, and so does a click anywhere else outside it.
 - The night is saved in the browser after each move, and loading accepts any save whose moves are legal. Every tab follows the same night, and you can move in any of them.
@@ -97,6 +98,7 @@ Working out a lap, and whether a move is legal, is proved to end and never to pa
 ### The basement and your notes
 
 - **The basement's move is legal, and it takes any win that's there** once it has had its polite moves. Before that it only wins if every legal move would (`opponent.stet`).
+- **From round 2, it doesn't serve the order that it has just named,** unless that's its own, or every other legal move makes it too or is a win that it's too polite to take (`opponent.stet`, `slips.stet`). That the page shows that slip on top is only tested, as is which move it makes instead.
 - **The basement can't peek.** Swap your order for any other, and its moves and slips stay the same until somebody is served (`round.stet`, `opponent.stet`, `spike.stet`). The page plays just the move that it picks, and checks every time that it's the basement's turn. No other move is ever played but yours, apart from replaying a round to load a save or to take a move back (`game.stet`, `app.stet`).
 - **Your notes can't peek either.** While a round is on, their odds and rings are the same whatever the basement's order is (`suspicions.stet`).
 - **The notes give no odds to the orders listed under "Your notes".** The basement's real order is never one of those, as long as it has chosen its own moves (`suspicions.stet`). It's only tested that every other order gets some odds, and so that the notes never say "no" to the real one.

@@ -78,6 +78,11 @@ fn choose(position: Position, order: Stack, your_turns: [Turn], manner: Manner) 
     manner.is_polite_at(position) or not position.can_make(order)
   }
 
+  spec named = deduce(your_turns).favorite()
+  claim if manner.blocks() and named is some(it) and position.after(result)?.sandwich == it {
+    it == order or has_no_choice(position, it, order, manner)
+  }
+
   var choices = shuffled_choices(position, order)
   is_polite = manner.is_polite_at(position)
   if choices.first_where(choice => choice.made == order) is some(winner) {
@@ -86,20 +91,42 @@ fn choose(position: Position, order: Stack, your_turns: [Turn], manner: Manner) 
 
   choices.retain(choice => choice.made != order)
   choices.sort_by(choice => -crumbs_for(choice.made, order, position.seen))
-  choices.truncate(manner.shortlist)
   hunch = deduce(your_turns)
 
   // So the panic below can't happen while a round is on.
   prove if position.laps < 12 { not choices.is_empty() }
-  best = choices.max_by(choice => {
-    F64(crumbs_for(choice.made, order, position.seen)) - spite * risk(position, choice, hunch)
-  }) else panic("there's always a legal move")
+  best = weigh(choices, position, order, hunch, manner) else panic("there's always a legal move")
+  if not manner.blocks() or hunch.favorite() != best.made { return best.move }
 
-  best.move
+  // Its slip has just named that sandwich, so it thinks again. Leaving those moves out from the
+  // start would change its shortlist, and so replies that were never at fault.
+  others = choices.filter(choice => choice.made != best.made)
+  second = weigh(others, position, order, hunch, manner) else return best.move
+  prove choices.has(second) and second.made != best.made
+  second.move
+}
+
+// The best of the choices that come first, by its own crumbs and your chances.
+fn weigh(
+  choices: [Choice],
+  position: Position,
+  order: Stack,
+  hunch: Hunch,
+  manner: Manner,
+) -> Choice? {
+  claim if result is some(best) { choices.has(best) } else { choices.is_empty() }
+
+  choices[..min(manner.shortlist, choices.size)].max_by(choice => {
+    F64(crumbs_for(choice.made, order, position.seen)) - spite * risk(position, choice, hunch)
+  })
 }
 
 fn shuffled_choices(position: Position, order: Stack) -> List<Choice> {
   claim every choice in result { position.after(choice.move)?.sandwich == choice.made }
+  claim every move: Move {
+    if position.after(move) is some(next) { result.has(Choice { move, made: next.sandwich }) }
+  }
+
   claim if position.can_make(order) { result.any(choice => choice.made == order) }
   claim position.must_make(order) or result.any(choice => choice.made != order)
   claim if position.laps < 12 { not result.is_empty() }
@@ -109,10 +136,6 @@ fn shuffled_choices(position: Position, order: Stack) -> List<Choice> {
   // Its whims aren't drawn from the night's seed, since that dealt your order too.
   var whim = random.stream(menu.find(order) else 0, position.laps)
   whim.shuffle(edit choices)
-  prove every move: Move {
-    if position.after(move) is some(next) { choices.has(Choice { move, made: next.sandwich }) }
-  }
-
   choices
 }
 

@@ -70,3 +70,34 @@ test "it still answers where a tile off the route would jam the lap" {
     expect round.play(reply(round, manner_in(5))) is not none
   }
 }
+
+// The round once you've made these moves, with a reply to each but the last.
+fn round_after(night: Night, yours: [Move]) -> Round {
+  var round = copy night.round
+  for index, next in yours {
+    if index > 0 {
+      expect round.play(reply(round, manner_in(night.round_number()))) is not none
+    }
+
+    expect round.play(next) is not none
+  }
+
+  round
+}
+
+test "in round 1 it may still make the order that it has named" {
+  round = round_after(Night(59), [
+    move(402, :twist(:level)), move(404, :fork(:up)), move(304, :junction(:down)),
+  ])
+  chosen = reply(round, manner_in(1))
+  named = deduce(round.turns_by(:you)).favorite() else panic("it names an order")
+  expect chosen == move(202, :fork(:left)) and round.position.after(chosen)?.sandwich == named
+}
+
+test "naming an order doesn't change a reply that wouldn't have made it" {
+  // A move that makes it is on the shortlist here, and the next in line would beat this reply.
+  night = Night.after_rounds(163, [:you, :basement]) else panic("one all")
+  round = round_after(night, [move(402, :in_tray(:upright)), move(403, :fork(:right))])
+  expect deduce(round.turns_by(:you)).favorite() is not none
+  expect reply(round, manner_in(3)) == move(105, :hairpin(:level))
+}
