@@ -89,6 +89,15 @@ class Tab {
     return this.run(it => [...document.querySelectorAll(it)].map(one => one.textContent), selector)
   }
 
+  box(selector) {
+    return this.run(it => document.querySelector(it).getBoundingClientRect().toJSON(), selector)
+  }
+
+  async hover(selector) {
+    const { x, y } = await this.box(selector)
+    await this.call("Input.dispatchMouseEvent", { type: "mouseMoved", x: x + 10, y: y + 10 })
+  }
+
   async waitFor(selector) {
     const deadline = Date.now() + 30_000
     while ((await this.texts(selector)).length === 0) {
