@@ -10,7 +10,7 @@ An arrow goes one room on from the drafted room, whether that's penciled in or p
 
     stet run --watch    # serves the page, and needs Node 22.15 or later
     stet prove          # proves the claims
-    stet test           # runs the tests, a few of them in Chromium
+    stet test           # runs the tests, a few of them in Chromium. --scripts adds those in test/
     stet release        # writes the site to site/dist
 
 It's written in Stet, whose pages are experimental. It has only been tried in Chromium.
@@ -37,6 +37,7 @@ It's written in Stet, whose pages are experimental. It has only been tried in Ch
 - The basement learns only by watching. It starts with all 24 orders open, including its own and those that are never dealt, so a slip can name one of those. That way its slips don't hint at its own order.
 - A round ends with a dialog that shows both orders. You go on from there, or from the tray once you've closed it. Until it's closed, a click or a tap on the spot where **Skip the lap** is does nothing, even if the dialog's own button has come up there. Escape closes it, and so does a click anywhere else outside it.
 - The night is saved in the browser after each move, and loading accepts any save whose moves are legal. Every tab follows the same night, and you can move in any of them.
+- With forced colors, as in Windows' contrast themes, every mark still shows. A round in the score is an outline until it's won, the rings are in the theme's colors, and the warm room is edged with striped tape. The building and the sandwiches keep their own colors.
 - No sound starts while the sound is off, or in a tab in the background. One that has started plays to its end, as do the rest of a chime's notes.
 
 ## Your notes
@@ -131,6 +132,7 @@ Working out a lap, and whether a move is legal, is proved to end and never to pa
 - Where an arrow takes you. Random clicks, hovers and keys, in both players' turns, are compared with a model.
 - The porter's whole list, with its order and its ties. On each of your turns in five rounds, it's compared with a model that tries every tool in every room. Two tabs ring, move and reload at random, and others are made to miss each other's saves.
 - That a late click on **Skip the lap** costs no ending. Its spot is pressed again and again after three kinds of ending, on a laptop, a tablet and a phone. Once the dialog is open, that relies on the browser having CSS anchor positioning.
+- That each mark is plain in high contrast. A script takes each one away in turn, in Chromium's light and dark forced colors, and compares pictures. It hasn't been tried on Windows.
 - That the slips don't contradict themselves.
 - The notes' odds. Random rounds are played against a basement for each order that it could hold.
 - Everything that's drawn, and that the page does send your move and the basement does answer. Page tests read back the ticket, the strands, the flying sandwich, the slips and the notes. One drafts whole rounds by random clicks, hovers and keys, and compares what was on show with what was sent. Another makes the same clicks in nights that deal you different orders, and compares the replies and slips.

@@ -28,3 +28,9 @@ li {
 
 .risk { min-height: 2.2rem; margin: 0.45rem 0 0; font-size: 0.82rem; line-height: 1.1rem }
 strong { color: #9c2a19 }
+
+@media (forced-colors: active) {
+  .exposed { outline: 2px solid; outline-offset: -1px }
+  .ruled-out { opacity: 1 }
+  .ruled-out :global(svg) { opacity: 0.4 }
+}

@@ -46,3 +46,11 @@ figcaption { display: grid; font-size: 0.85rem; color: inherit; text-align: cent
 }
 
 @keyframes hop { to { translate: 0 -0.5rem; rotate: 3deg } }
+
+/* Contrast themes drop backgrounds and shadows, so a round is an outline until it's won. */
+@media (forced-colors: active) {
+  i { border: 2px solid }
+  .basement i { clip-path: none }
+  .points .won { background: CanvasText }
+  figure.winner { outline: 3px solid }
+}

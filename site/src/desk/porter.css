@@ -101,3 +101,8 @@ li { display: grid; margin: 0 }
 @media (pointer: coarse) {
   .tag { min-height: 2.75rem }
 }
+
+@media (forced-colors: active) {
+  .picked { outline: 3px solid Highlight; outline-offset: -2px }
+  .tag:focus-visible { outline-style: dashed }
+}

@@ -43,3 +43,7 @@ p { margin: 0; font-size: 0.875rem; line-height: 1.35 }
   .tray { gap: 0.35rem; padding: 0.4rem }
   p { order: 1 }
 }
+
+@media (forced-colors: active) {
+  .tool[aria-pressed="true"] { background: Highlight; color: HighlightText }
+}

@@ -26,3 +26,13 @@ button.drafted {
   box-shadow: 0 0 0 3px #fff, 0 0 0 6px var(--ink), 0 6px 18px 6px #0007;
 }
 button.refused { background: #e5281a38; box-shadow: 0 0 0 3px #fff, 0 0 0 6px #e5281a }
+
+/* The building keeps its colors in a contrast theme, so the marks on it keep theirs. A glow is too
+   faint there, so the warm room is taped off as well. */
+@media (forced-colors: active) {
+  button { forced-color-adjust: none; border-color: transparent }
+  button[aria-pressed="true"]:not(.drafted) { box-shadow: 0 0 0 2px #000, inset 0 0 0 2px #fff }
+  button.warm {
+    border-image: repeating-linear-gradient(45deg, #000 0 7px, #ffcb2e 7px 14px) 7 / 7px / 2px;
+  }
+}
