@@ -1,6 +1,6 @@
-import test_tabs { css }
+import test_tabs { BrowserTab, becomes_true, css, wait }
 import ../basement/deduction { deduce, percent }
-import ../helpers { draft, open_game, send_and_skip, text_of }
+import ../helpers { draft, open_game, play_moves, send_and_skip, text_of }
 
 with test_tabs
 
@@ -27,7 +27,7 @@ test "each slip guesses from the moves so far, and not from your real order" {
   // You want toast on tomato on pickle on cheese. But you make pickle on tomato on cheese on toast,
   // and then tomato on cheese on pickle on toast.
   tab = open_game()
-  helpers.play_moves(tab, [("Fork", 201), ("Fork", 403)])
+  play_moves(tab, [("Fork", 201), ("Fork", 403)])
   expect tab.texts(css(".pink p")) == [
     "We said the pickle on top. Kindly shred that. You want the cheese second from the bottom, don't you.",
     "A fork. You pick at things. It's in your file. You want the pickle on top, don't you.",
@@ -35,4 +35,76 @@ test "each slip guesses from the moves so far, and not from your real order" {
 
   pickle_on_top = deduce(helpers.saved_round(tab).turns[..1]).chance_that(it => it[3] == :pickle)
   expect tab.texts(css(".pink .stamp"))[1] == "{percent(pickle_on_top)}% sure"
+}
+
+// Whether all of it is in the window and in the box that scrolls it, clear of that box's last
+// `faded` pixels.
+fn is_in_sight(
+  tab: BrowserTab,
+  target: Str,
+  scroller: Str,
+  window_height: Int,
+  faded: F64 = 0.0,
+) -> Bool {
+  (box, frame) = (tab.bounding_box(target), tab.bounding_box(scroller))
+  box.y >= max(frame.y, 0.0) - 1.0
+    and box.y + box.height <= min(frame.y + frame.height - faded, F64(window_height)) + 1.0
+}
+
+fn can_read_newest(tab: BrowserTab, window_height: Int) -> Bool {
+  [".slip:first-child header", ".slip:first-child p"].all(part => {
+    is_in_sight(tab, css(part), css(".spike"), window_height, faded: 19.0)
+  })
+}
+
+// Rings, and returns how many entries he lists.
+fn ring_in(tab: BrowserTab) -> Int {
+  tab.click("Ring the porter")
+  expect becomes_true(2s, () => tab.count(css(".porter li")) > 0)
+  tab.count(css(".porter li"))
+}
+
+fn expect_to_pick(tab: BrowserTab, place: Int, window_height: Int) {
+  entry = css(".porter li:nth-child({place}) button")
+  tab.click(entry)
+  expect tab.count(css(".porter li:nth-child({place}) .picked")) == 1
+  expect is_in_sight(tab, entry, css(".porter ol"), window_height)
+}
+
+test "in a short window the newest slip can be read beside the porter's list and the notes" {
+  set_time_limit(180s)
+  tab = open_game()
+  tab.resize(1366, 625)
+  play_moves(tab, [("Hairpin", 103)])
+  expect ring_in(tab) == 15
+  expect tab.texts(css(".stamp"))[0] == "43% sure"
+  expect text_of(tab, ".slip strong") == "You want the toast on top, don't you."
+  for place in 1..=15 {
+    expect can_read_newest(tab, 625) and is_in_sight(tab, css(".notes"), css("html"), 625)
+    expect_to_pick(tab, place, 625)
+  }
+}
+
+// How far down the slips have been scrolled, give or take their padding.
+fn depth(tab: BrowserTab) -> F64 {
+  tab.bounding_box(css(".spike")).y - tab.bounding_box(css(".slip:first-child")).y
+}
+
+test "the slips stay where you've scrolled them until one arrives, and then go back to their top" {
+  set_time_limit(120s)
+  tab = open_game()
+  tab.resize(390, 800)
+  play_moves(tab, [("Hairpin", 103)])
+  wait(1s)
+  tab.scroll_by(css(".spike"), 0.0, 500.0)
+  left_at = depth(tab)
+  draft(tab, "Fork", 103)
+  expect left_at > 80.0 and depth(tab) == left_at
+
+  tab.click("Send it")
+  tab.click("Skip the lap")
+  wait(1s)
+  expect depth(tab) <= 0.0 and tab.texts(css(".stamp"))[0] == "45% sure"
+  expect tab.texts(css(".slip strong"))[0]
+    == "You want the tomato second from the bottom, don't you."
 }
