@@ -3,6 +3,7 @@ import json
 import test_tabs { BrowserTab, css, open_blank_tab, wait }
 import ./basement/opponent { manner_in, reply }
 import ./rules/diary { Diary }
+import ./rules/helpers as rules { move }
 import ./rules/night { Night }
 import ./rules/position { Move }
 import ./rules/round { Round }
@@ -27,11 +28,24 @@ pub fn open_night(night: Night) -> BrowserTab {
 }
 
 // Plays your move and the basement's reply, with no page.
-pub fn exchange(edit night: Night, move: Move) {
-  expect night.round.play(move) is not none
+pub fn exchange(edit night: Night, yours: Move) {
+  expect night.round.play(yours) is not none
   if night.round.verdict() is none {
     expect night.round.play(reply(night.round, manner_in(night.round_number()))) is not none
   }
+}
+
+// These tubes can make 23 of the 24 sandwiches, which fill as many rows as all 24 would.
+pub fn night_with_the_longest_list() -> Night {
+  var night = Night(95)
+  for next in [
+    move(203, :fork(:down)), move(304, :twist(:level)), move(104, :twist(:level)),
+    move(203, :fork(:up)),
+  ] {
+    expect night.round.play(next) is not none
+  }
+
+  night
 }
 
 pub fn draft(tab: BrowserTab, tool: Str, room: Int) {

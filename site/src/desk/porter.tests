@@ -2,7 +2,7 @@ import json
 import random
 import test_tabs { BrowserTab, becomes_true, css, open_tab, wait }
 import ../helpers {
-  draft, exchange, on_ticket, open_game, open_night, play_moves, saved_diary, send_and_skip,
+  draft, exchange, night_with_the_longest_list, on_ticket, open_game, open_night, play_moves, saved_diary, send_and_skip,
   text_of,
 }
 import ../rules/helpers as rules { move }
@@ -191,19 +191,6 @@ test "a tab that goes straight from one call to the next never shows the earlier
   expect ring_in(tab).size == 10
   tab.store(:local, "night", save_with_no_calls_left())
   expect tab.count(css(".porter li")) != 10 and list_in(tab).size == 15
-}
-
-// These tubes can make 23 of the 24 sandwiches, which fill as many rows as all 24 would.
-fn night_with_the_longest_list() -> Night {
-  var night = Night(95)
-  for next in [
-    move(203, :fork(:down)), move(304, :twist(:level)), move(104, :twist(:level)),
-    move(203, :fork(:up)),
-  ] {
-    expect night.round.play(next) is not none
-  }
-
-  night
 }
 
 test "the longest list is all in sight on a laptop and covers nothing, and fits a phone" {

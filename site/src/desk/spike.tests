@@ -1,6 +1,11 @@
+import random
 import test_tabs { BrowserTab, becomes_true, css, wait }
 import ../basement/deduction { deduce, percent }
-import ../helpers { draft, open_game, play_moves, send_and_skip, text_of }
+import ../helpers {
+  draft, exchange, night_with_the_longest_list, open_game, open_night, play_moves, send_and_skip,
+  text_of,
+}
+import ../rules/helpers as rules { move }
 
 with test_tabs
 
@@ -107,4 +112,73 @@ test "the slips stay where you've scrolled them until one arrives, and then go b
   expect depth(tab) <= 0.0 and tab.texts(css(".stamp"))[0] == "45% sure"
   expect tab.texts(css(".slip strong"))[0]
     == "You want the tomato second from the bottom, don't you."
+}
+
+// This slip shreds three guesses, and is as long as any in 1,200 random rounds.
+fn night_with_a_long_slip() -> Night {
+  var night = Night(13)
+  for next in [
+    move(405, :in_tray(:level)), move(102, :hairpin(:level)), move(105, :junction(:right)),
+    move(201, :bend(:rising)), move(102, :twist(:upright)),
+  ] {
+    exchange(edit night, next)
+  }
+
+  night
+}
+
+test "on any laptop, wherever the page is scrolled, the newest slip and every entry are in reach" {
+  set_time_limit(240s)
+  night = match each("greeting", "long slip", "long list") {
+    "greeting" => Night.after_rounds(1, [:you, :basement]) else panic("one all")
+    "long slip" => night_with_a_long_slip()
+    else => night_with_the_longest_list()
+  }
+
+  tab = open_night(night)
+  entries = ring_in(tab)
+  wait(1s)
+  for (width, height) in [(1366, 625), (1100, 600), (1366, 700), (1366, 768), (1920, 950)] {
+    tab.resize(width, height)
+    for (scroll, place) in [(-500.0, 1), (500.0, entries)] {
+      tab.scroll_by(css(".ticket"), 0.0, scroll)
+      expect can_read_newest(tab, height)
+      expect height < 625 or is_in_sight(tab, css(".notes"), css("html"), height)
+      expect not tab.bounding_box(css(".porter")).overlaps(tab.bounding_box(css(".notes")))
+      expect_to_pick(tab, place, height)
+    }
+  }
+}
+
+test "whatever you do, only a slip's arrival moves the slips, and it moves nothing else" {
+  set_time_limit(240s)
+  (width, height, seed) = each((1366, 625, 1), (390, 800, 2))
+  var rng = random.new(seed), arrivals = 0, take_backs = 0
+  tab = open_game()
+  tab.resize(width, height)
+  tab.set_frame_rate(10)
+  for (tool, room) in [("Bend", 105), ("Bend", 405), ("Bend", 204), ("Bend", 202), ("Fork", 305)] {
+    draft(tab, tool, room)
+    var steps: List<Str> = ["s", "f", "wait", "f"]
+    if room == 202 { steps += ["u"] + steps }
+    for step in steps {
+      tab.scroll_by(css(".spike"), 0.0, F64(rng.between(10, 40)))
+      (slips, left_at, page) = (tab.count(css(".slip")), depth(tab), tab.bounding_box(css("html")))
+      if step == "wait" { wait(1600ms) } else { tab.press(step) }
+      wait(600ms)
+
+      if tab.count(css(".slip")) > slips {
+        expect depth(tab) <= 0.0
+        arrivals += Int(left_at > 0.0)
+      } else {
+        expect (depth(tab) - left_at).abs() < 1.0
+        take_backs += Int(tab.count(css(".slip")) < slips and left_at > 0.0)
+      }
+
+      expect tab.bounding_box(css("html")).y == page.y and tab.is_focused("Room {room}")
+    }
+  }
+
+  // So slips really did arrive, and go, while the slips were scrolled.
+  expect arrivals >= 4 and take_backs == 1
 }
