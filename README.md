@@ -40,6 +40,11 @@ It's written in Stet, whose pages are experimental. It has only been tried in Ch
 - With forced colors, as in Windows' contrast themes, every mark still shows. A round in the score is an outline until it's won, the rings are in the theme's colors, and the warm room is edged with striped tape. The building and the sandwiches keep their own colors.
 - No sound starts while the sound is off, or in a tab in the background. One that has started plays to its end, as do the rest of a chime's notes.
 
+## The slips
+
+- The newest slip is on top. When one arrives, the slips go back to their top, without moving the page or the focus. Between arrivals they stay where you leave them, even after a take-back.
+- On a laptop, the slips always have room for the whole of the newest one, and stay in sight as the page scrolls. The porter's list gets what's left above the notes, and scrolls if that isn't enough.
+
 ## Your notes
 
 While a round is on, the notes say "no" to just the orders that you can tell the basement doesn't hold:
@@ -133,7 +138,7 @@ Working out a lap, and whether a move is legal, is proved to end and never to pa
 - The porter's whole list, with its order and its ties. On each of your turns in five rounds, it's compared with a model that tries every tool in every room. Two tabs ring, move and reload at random, and others are made to miss each other's saves.
 - That a late click on **Skip the lap** costs no ending. Its spot is pressed again and again after three kinds of ending, on a laptop, a tablet and a phone. Once the dialog is open, that relies on the browser having CSS anchor positioning.
 - That each mark is plain in high contrast. A script takes each one away in turn, in Chromium's light and dark forced colors, and compares pictures. It hasn't been tried on Windows.
-- That the slips don't contradict themselves.
+- That the slips don't contradict themselves, that the newest can be read in laptop windows from 600 high, and that only an arrival scrolls them.
 - The notes' odds. Random rounds are played against a basement for each order that it could hold.
 - Everything that's drawn, and that the page does send your move and the basement does answer. Page tests read back the ticket, the strands, the flying sandwich, the slips and the notes. One drafts whole rounds by random clicks, hovers and keys, and compares what was on show with what was sent. Another makes the same clicks in nights that deal you different orders, and compares the replies and slips.
 

@@ -10,16 +10,20 @@ main {
 
 .your-side { display: grid; gap: 0.75rem }
 
+/* In a short window you scroll down to the bell, and this stays in sight. */
 .their-side {
+  position: sticky;
+  top: 0.75rem;
   display: flex;
   flex-direction: column;
   gap: 0.5rem;
   height: max(36rem, 100dvh - 1.5rem);
 }
-.spike-place { flex: 1; min-height: 0 }
+.spike-place { display: grid; grid-template-rows: minmax(0, 1fr); flex: 1 0 auto }
 
-/* The porter's list takes its room from the slips. */
+/* The porter's list takes its room from the older slips. Then it scrolls, but keeps a whole row. */
 .porter-place { display: grid; grid-template-rows: minmax(0, 1fr); min-height: 0 }
+.porter-place:has(:global(ol)) { min-height: 7rem }
 
 h1 {
   margin: 0;
@@ -32,7 +36,13 @@ h1 small { font-size: 0.62em; font-style: italic; font-weight: normal; color: va
 /* On a tablet, the slips and the notes go under the rest. */
 @media (width < 1080px) {
   main { grid-template-columns: 19rem minmax(0, 42rem) }
-  .their-side { display: grid; grid-column: 1 / -1; grid-template-columns: 1fr 21rem; height: auto }
+  .their-side {
+    position: static;
+    display: grid;
+    grid-column: 1 / -1;
+    grid-template-columns: 1fr 21rem;
+    height: auto;
+  }
   .spike-place { height: 19rem }
   .porter-place { order: -1; grid-column: 1 / -1 }
   .switches-place { order: 1; grid-column: 1 / -1 }

@@ -1,8 +1,23 @@
+/* The slips ask for just the newest one's height. Its words are set again here, unseen, with room
+   for its heading, its margins and the fade below it. */
+.frame { position: relative }
+.frame::before {
+  content: attr(data-newest);
+  display: block;
+  padding: 2.25rem 1.1rem 1.8rem;
+  overflow: hidden;
+  scrollbar-gutter: stable;
+  scrollbar-width: thin;
+  font: 0.86rem / 1.3 var(--font-typed);
+  visibility: hidden;
+}
+
 .spike {
+  position: absolute;
+  inset: 0;
   display: grid;
   align-content: start;
   gap: 0.6rem;
-  height: 100%;
   padding: 0.25rem 0.35rem 1.2rem;
   overflow: hidden auto;
   overflow-anchor: none;

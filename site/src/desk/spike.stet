@@ -50,20 +50,35 @@ pub proof fn slips_ignore_your_order(night: Night, other_order: Stack, other_see
 live received = slips_for(game.night)
 
 pub view Spike() {
-  <section
-    class="spike"
-    role="log"
-    aria-label="Slips from the basement"
-    tabindex="0"
-    key={game.night.round_number()}
-  >
-    for number, slip in reverse @received key number {
-      <Paper heading={slip.heading} class.pink={slip.guess is not none}>
-        {slip.words}
-        if slip.guess is some(guess) { " " <strong>{guess}</strong> }
-      </Paper>
-    }
-  </section>
+  var shown = List<Slip>()
+
+  task show_arrivals {
+    restart on @received
+
+    // A take-back only takes slips away, and leaves the rest where they are.
+    if not @shown.starts_with(@received) { Window.scroll("spike", 0, 0) }
+    @shown = @received
+  }
+
+  newest = @received.last() else panic("a round opens with a greeting")
+
+  <div class="frame" data-newest="{newest.words} {newest.guess else ""}">
+    <section
+      id="spike"
+      class="spike"
+      role="log"
+      aria-label="Slips from the basement"
+      tabindex="0"
+      key={game.night.round_number()}
+    >
+      for number, slip in reverse @received key number {
+        <Paper heading={slip.heading} class.pink={slip.guess is not none}>
+          {slip.words}
+          if slip.guess is some(guess) { " " <strong>{guess}</strong> }
+        </Paper>
+      }
+    </section>
+  </div>
 }
 
 pub view Paper(heading: Str, children: view(), ...article) {
