@@ -10,14 +10,16 @@ const types = { ".html": "text/html", ".js": "text/javascript", ".svg": "image/s
 
 // Serves the site to a browser that has nothing stored or cached, and hands its tab to `steps`.
 export async function withTab(steps) {
+  const tab = new Tab()
   const server = createServer((request, response) => {
     const file = request.url === "/" ? "/index.html" : request.url
     response.setHeader("content-type", types[extname(file)] ?? "text/plain")
-    readFile(join(process.env.SITE, file)).then(body => response.end(body), () => response.destroy())
+    readFile(join(process.env.SITE, file))
+      .then(body => tab.connection(response, body), () => response.destroy())
   })
 
   await new Promise(resolve => server.listen(0, "127.0.0.1", resolve))
-  const address = `http://127.0.0.1:${server.address().port}/`
+  tab.address = `http://127.0.0.1:${server.address().port}/`
   const profile = await mkdtemp(join(tmpdir(), "lunch-"))
   const browser = spawn(
     process.env.CHROME ?? process.env.CHROME_PATH ?? "chromium",
@@ -30,7 +32,8 @@ export async function withTab(steps) {
   try {
     const { targetId } = await call("Target.createTarget", { url: "about:blank" })
     const { sessionId } = await call("Target.attachToTarget", { targetId, flatten: true })
-    await steps(new Tab(address, (method, params) => call(method, params, sessionId)))
+    tab.call = (method, params) => call(method, params, sessionId)
+    await steps(tab)
   } finally {
     call("Browser.close")
     await closed
@@ -57,7 +60,8 @@ function connect(browser) {
 }
 
 class Tab {
-  constructor(address, call) { Object.assign(this, { address, call }) }
+  // How a request is answered, which a script may change.
+  connection = (response, body) => response.end(body)
 
   // Runs a function in the page.
   async run(work, ...values) {
