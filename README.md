@@ -65,6 +65,7 @@ The other orders share all the odds, by how well they explain its moves. When yo
 - Picking it again goes on to the next room where it can be made, with that room's safest move. Rooms go by risk and then by number, and the last leads back to the first. Once you've changed the penciled move or put it back, the entry starts again from its first room, even if you pencil the same move by hand. Pointing at another room changes nothing.
 - Risks are always compared as they're shown, with "<1%" between 0% and 1%, and ">99%" between 99% and 100%. So two moves that both read 3% tie.
 - Calls are saved with the night and shared by every tab, and a reload brings the list back at no cost. A night that was saved before he was hired has two calls left. If the browser can't save, a reload loses calls along with moves, and hands them back.
+- On a laptop his list comes within five seconds, whatever the connection does. If his worker hasn't started after a second and a half, the page works the list out itself, and is busy while it does. An answer that comes after that changes nothing.
 - Ringing takes the focus to the list. Tab goes through its entries, and Enter or Space picks one. The arrows still go from room to room.
 - He carries no tales. The basement never hears that you rang, and he doesn't know its order.
 
@@ -142,7 +143,7 @@ Working out a lap, and whether a move is legal, is proved to end and never to pa
 - The notes' odds. Random rounds are played against a basement for each order that it could hold.
 - Everything that's drawn, and that the page does send your move and the basement does answer. Page tests read back the ticket, the strands, the flying sandwich, the slips and the notes. One drafts whole rounds by random clicks, hovers and keys, and compares what was on show with what was sent. Another makes the same clicks in nights that deal you different orders, and compares the replies and slips.
 
-The porter tries every reply to every move, in a worker. That was timed by hand in Chromium, at 0.7 seconds on a first lap, and up to 1.4 on the heaviest boards that a search found. It hasn't been timed on a phone, or heard through a real screen reader. A take-back on lap 11, which has the most moves to play again, took about a tenth of a second.
+The porter tries every reply to every move, in a worker. That was timed by hand in Chromium, at 0.7 seconds on a first lap, and up to 1.4 on the heaviest boards that a search found. A script rings for him on connections that are silent, slow, cut off or answered late, where he took about 2.5 seconds at worst. He hasn't been timed on a phone, or heard through a real screen reader. A take-back on lap 11, which has the most moves to play again, took about a tenth of a second.
 
 Tests check which sounds start, with the sound on and off and in a hidden tab. Another runs them in Chromium, but nobody has listened to them.
 

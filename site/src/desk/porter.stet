@@ -20,11 +20,23 @@ task try_every_pipe {
   restart on game.round
 
   (round, manner) = (copy game.round, game.manner)
-  found = await worker.run(() => advise(round, manner)) else advise(round, manner)
-  @answer = Answer { round, entries: found }
+  found = if await has_worker() { await worker.run(() => advise(round, manner)) } else { none }
+  @answer = Answer { round, entries: found else advise(round, manner) }
 
   // On a phone the list may have come below the edge of the screen.
   if Window.find("#porter", "id").has(("porter", true)) { Window.scroll_into_view("porter") }
+}
+
+// A worker's script has to be fetched, and a stalled connection would never say no. Only this empty
+// job is timed, so a slow device that has a worker still gets to use it.
+fn has_worker() -> Bool {
+  await race(
+    () => await worker.run(() => true) else false,
+    () => {
+      await sleep(1500ms)
+      false
+    },
+  )
 }
 
 pub fn ring() {

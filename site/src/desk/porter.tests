@@ -5,7 +5,6 @@ import ../helpers {
   draft, exchange, night_with_the_longest_list, on_ticket, open_game, open_night, play_moves,
   saved_diary, send_and_skip, text_of,
 }
-import ../rules/helpers as rules { move }
 import ../rules/night { Night }
 
 // A list takes the simulated browser several seconds to work out, hence the time limits.
