@@ -42,6 +42,7 @@ It's written in Stet, whose pages are experimental. It has only been tried in Ch
 
 ## The slips
 
+- A slip may venture a long shot, even one that it has shredded. A slip that names a whole order is never shredded.
 - The newest slip is on top. When one arrives, the slips go back to their top, without moving the page or the focus. Between arrivals they stay where you leave them, even after a take-back.
 - On a laptop, the slips always have room for the whole of the newest one, and stay in sight as the page scrolls. The porter's list gets what's left above the notes, and scrolls if that isn't enough.
 
@@ -53,7 +54,7 @@ While a round is on, the notes say "no" to just the orders that you can tell the
 - any sandwich that the round's first move could have made, since those are never dealt;
 - any sandwich that the basement could have made and didn't, once it had stopped being polite. Passing one up while polite rules nothing out.
 
-The other orders share all the odds, by how well they explain its moves. When you draft a move, the ones that your lap or its reply would serve are ringed, and the risk is the sum of their odds. That's the chance that the basement is served, and doesn't count a loss on crumbs. No figure is rounded to 0% or 100%: those read "<1%" and ">99%".
+The other orders share all the odds, by how well they explain its moves. When you draft a move, the ones that your lap or its reply would serve are ringed, and the risk is the sum of their odds. That's an estimate of the chance that the basement is served, which runs high for slight risks and low for grave ones. It doesn't count a loss on crumbs. No figure is rounded to 0% or 100%: those read "<1%" and ">99%".
 
 ## The night porter
 
