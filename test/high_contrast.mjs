@@ -42,8 +42,8 @@ async function countContrasts(pictures) {
   }))
 
   const linear = byte => byte <= 10 ? byte / 255 / 12.92 : ((byte / 255 + 0.055) / 1.055) ** 2.4
-  const light = (bytes, at) =>
-    [0.2126, 0.7152, 0.0722].reduce((sum, share, hue) => sum + share * linear(bytes[at + hue]), 0.05)
+  const light = (bytes, at) => [0.2126, 0.7152, 0.0722]
+    .reduce((sum, share, hue) => sum + share * linear(bytes[at + hue]), 0.05)
 
   let count = 0
   for (let at = 0; at < before.length; at += 4) {
