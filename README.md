@@ -35,7 +35,7 @@ It's written in Stet, whose pages are experimental. It has only been tried in Ch
 - The basement supposes that you like crumbs, and updates its odds on all 24 orders after each of your moves, so it can be bluffed. From round 2 it uses those odds to block you. It doesn't go for the win on its first move, or on its second in rounds 1 and 2, unless every legal move would win. After those polite moves, it always takes a win that's there.
 - From round 2, when its newest slip names a whole order, its reply doesn't make that sandwich. The exceptions are that it's the basement's own order, or that its legal moves and its politeness leave it no choice. It may still leave that order within your reach.
 - The basement learns only by watching. It starts with all 24 orders open, including its own and those that are never dealt, so a slip can name one of those. That way its slips don't hint at its own order.
-- A round ends with a dialog that shows both orders. You go on from there, or from the tray once you've closed it. Until it's closed, a click or a tap on the spot where **Skip the lap** is does nothing, even if the dialog's own button has come up there. Escape closes it, and so does a click anywhere else outside it.
+- A round ends with a dialog that shows both orders. You go on from there, or from the tray once you've closed it. Until it's closed, a click or a tap on the spot where **Skip the lap** is does nothing, even if the dialog's own button has come up there. Escape closes it, and so does a click anywhere else outside it. Once it's open, Enter presses its button, even if you meant that for **Skip the lap**.
 - The night is saved in the browser after each move, and loading accepts any save whose moves are legal. Every tab follows the same night, and you can move in any of them.
 - With forced colors, as in Windows' contrast themes, every mark still shows. A round in the score is an outline until it's won, the rings are in the theme's colors, and the warm room is edged with striped tape. The building and the sandwiches keep their own colors.
 - No sound starts while the sound is off, or in a tab in the background. One that has started plays to its end, as do the rest of a chime's notes.
