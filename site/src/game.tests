@@ -2,7 +2,8 @@ import json
 import random
 import test_tabs { BrowserTab, becomes_true, css, open_blank_tab, open_tab, wait }
 import ./helpers {
-  draft, on_ticket, open_game, play_moves, saved_diary, saved_round, send_and_skip, text_of,
+  draft, on_ticket, open_game, play_moves, saved_diary, saved_round, second_tab, send_and_skip,
+  text_of,
 }
 import ./rules/grid { Room, offices }
 import ./rules/tiles { Kind }
@@ -62,7 +63,7 @@ test "going back to a tab that was left in the middle of a lap doesn't undo a ro
   forgotten.click("Send it")
   forgotten.hide()
 
-  tab = open_tab("/", browser: "yours")
+  tab = second_tab()
   wait(1600ms)
   tab.click("Skip the lap")
   play_moves(tab, [("Fork", 203)])

@@ -1,6 +1,6 @@
 // Ways to play the page, and to read it back.
 import json
-import test_tabs { BrowserTab, css, open_blank_tab, wait }
+import test_tabs { BrowserTab, becomes_true, css, open_blank_tab, open_tab, wait }
 import ./basement/opponent { manner_in, reply }
 import ./rules/diary { Diary }
 import ./rules/helpers as rules { move }
@@ -22,6 +22,21 @@ pub fn open_game(save: Str = `{"seed": 1}`, browser: Str = "yours") -> BrowserTa
   tab.visit("/")
   tab
 }
+
+// It shares its storage with the tab that `open_game` opens.
+pub fn second_tab() -> BrowserTab { open_tab("/", browser: "yours") }
+
+// Lap 5 of seed 1, as earlier versions of the page wrote it.
+const old_fields = """
+  "seed":1,"earlier_winners":[],"moves":[
+  \{"room":\{"column":3,"row":3},"tile":\{"hairpin":"level"}},
+  \{"room":\{"column":4,"row":3},"tile":\{"twist":"level"}},
+  \{"room":\{"column":3,"row":3},"tile":\{"fork":"down"}},
+  \{"room":\{"column":5,"row":2},"tile":\{"fork":"right"}}]
+  """
+
+pub const save_before_the_porter = `{` + old_fields + `}`
+pub const save_before_take_backs = `{` + old_fields + `,"calls":{"made":[]}}`
 
 pub fn open_night(night: Night) -> BrowserTab {
   open_game(save: json.encode(Diary.of_night(night)))
@@ -83,6 +98,33 @@ pub fn play_moves(tab: BrowserTab, moves: [(Str, Int)]) {
     draft(tab, tool, room)
     send_and_skip(tab)
   }
+}
+
+pub const bell = "Ring the porter"
+
+pub fn calls_left(tab: BrowserTab) -> Text { text_of(tab, "#calls-left") }
+
+pub fn has_list(tab: BrowserTab) -> Bool { tab.count(css(".porter")) > 0 }
+
+// An entry of the porter's list, counting from 1.
+pub fn entry(place: Int) -> Text { css(".porter li:nth-child({place}) button") }
+
+// Waits for the porter's list, and gives each entry as a screen reader would say it.
+pub fn list_in(tab: BrowserTab) -> List<Text> {
+  expect becomes_true(2s, () => tab.count(css(".porter li")) > 0)
+  List.filled_by(tab.count(css(".porter li")), index => tab.name_of(entry(index + 1)))
+}
+
+pub fn ring_in(tab: BrowserTab) -> List<Text> {
+  tab.click(bell)
+  list_in(tab)
+}
+
+// Picks an entry, and says what's drafted and where the entry says that you are.
+pub fn pick_in(tab: BrowserTab, place: Int) -> Text {
+  tab.click(entry(place))
+  expect tab.count(css(".porter li:nth-child({place}) .place")) == 1
+  "{text_of(tab, ".report").cut('.').0}, {text_of(tab, ".place")}"
 }
 
 pub fn saved_diary(tab: BrowserTab) -> Diary {

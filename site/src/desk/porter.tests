@@ -1,35 +1,15 @@
 import json
 import random
-import test_tabs { BrowserTab, becomes_true, css, open_tab, wait }
+import test_tabs { BrowserTab, css, wait }
 import ../helpers {
-  draft, exchange, night_with_the_longest_list, on_ticket, open_game, open_night, play_moves,
-  saved_diary, send_and_skip, text_of,
+  bell, calls_left, draft, entry, has_list, list_in, night_with_the_longest_list, on_ticket,
+  open_game, open_night, pick_in, play_moves, ring_in, save_before_the_porter, saved_diary,
+  second_tab, send_and_skip, text_of,
 }
 import ../rules/night { Night }
 
 // A list takes the simulated browser several seconds to work out, hence the time limits.
 with test_tabs
-
-const bell = "Ring the porter"
-
-fn calls_left(tab: BrowserTab) -> Text { text_of(tab, "#calls-left") }
-
-fn second_tab() -> BrowserTab { open_tab("/", browser: "yours") }
-
-fn entry(place: Int) -> Text { css(".porter li:nth-child({place}) button") }
-
-// Waits for the list, and gives each entry as a screen reader would say it.
-fn list_in(tab: BrowserTab) -> List<Text> {
-  expect becomes_true(2s, () => tab.count(css(".porter li")) > 0)
-  List.filled_by(tab.count(css(".porter li")), index => tab.name_of(entry(index + 1)))
-}
-
-fn ring_in(tab: BrowserTab) -> List<Text> {
-  tab.click(bell)
-  list_in(tab)
-}
-
-fn has_list(tab: BrowserTab) -> Bool { tab.count(css(".porter")) > 0 }
 
 test "ringing spends one call, leaves the draft alone, and does nothing the second time" {
   set_time_limit(180s)
@@ -224,13 +204,6 @@ test "on a phone, ringing brings the whole list into sight" {
   expect porter.y >= 0.0 and porter.y + porter.height < 701.0
 }
 
-// Picks an entry, and says what's drafted and where the entry says that you are.
-fn pick_in(tab: BrowserTab, place: Int) -> Text {
-  tab.click(entry(place))
-  expect tab.count(css(".porter li:nth-child({place}) .place")) == 1
-  "{text_of(tab, ".report").cut('.').0}, {text_of(tab, ".place")}"
-}
-
 fn lap_of(tab: BrowserTab) -> Text { tab.texts(css(".tallies li"))[0] }
 
 test "picking an entry again and again goes round its rooms, and sends nothing" {
@@ -318,18 +291,9 @@ test "there's no third call, after a reload or in another tab" {
   }
 }
 
-// As the page wrote it before there was a porter.
-const old_save = """
-  \{"seed":1,"earlier_winners":[],"moves":[
-  \{"room":\{"column":3,"row":3},"tile":\{"hairpin":"level"}},
-  \{"room":\{"column":4,"row":3},"tile":\{"twist":"level"}},
-  \{"room":\{"column":3,"row":3},"tile":\{"fork":"down"}},
-  \{"room":\{"column":5,"row":2},"tile":\{"fork":"right"}}]}
-  """
-
 test "an older save has two calls, and the porter will rotate a tile in the dark" {
   set_time_limit(180s)
-  tab = open_game(save: old_save)
+  tab = open_game(save: save_before_the_porter)
   expect calls_left(tab) == "2 calls left" and lap_of(tab) == "Lap 5/12"
   list = ring_in(tab)
   expect list.size == 12
@@ -347,7 +311,7 @@ test "an older save has two calls, and the porter will rotate a tile in the dark
 
 test "each entry says what the ticket and your notes say once it's picked" {
   set_time_limit(180s)
-  tab = open_game(save: old_save)
+  tab = open_game(save: save_before_the_porter)
   for index, promised in ring_in(tab) {
     _ = pick_in(tab, index + 1)
     crumbs = text_of(tab, ".appraisal")

@@ -1,9 +1,9 @@
 import random
-import test_tabs { BrowserTab, becomes_true, css, wait }
+import test_tabs { BrowserTab, css, wait }
 import ../basement/deduction { deduce, percent }
 import ../helpers {
-  draft, exchange, night_with_the_longest_list, open_game, open_night, play_moves, send_and_skip,
-  text_of,
+  draft, entry, exchange, night_with_the_longest_list, open_game, open_night, play_moves, ring_in,
+  send_and_skip, text_of,
 }
 import ../rules/helpers as rules { move }
 
@@ -62,18 +62,10 @@ fn can_read_newest(tab: BrowserTab, window_height: Int) -> Bool {
   })
 }
 
-// Rings, and returns how many entries he lists.
-fn ring_in(tab: BrowserTab) -> Int {
-  tab.click("Ring the porter")
-  expect becomes_true(2s, () => tab.count(css(".porter li")) > 0)
-  tab.count(css(".porter li"))
-}
-
 fn expect_to_pick(tab: BrowserTab, place: Int, window_height: Int) {
-  entry = css(".porter li:nth-child({place}) button")
-  tab.click(entry)
+  tab.click(entry(place))
   expect tab.count(css(".porter li:nth-child({place}) .picked")) == 1
-  expect is_in_sight(tab, entry, css(".porter ol"), window_height)
+  expect is_in_sight(tab, entry(place), css(".porter ol"), window_height)
 }
 
 test "in a short window the newest slip can be read beside the porter's list and the notes" {
@@ -81,7 +73,7 @@ test "in a short window the newest slip can be read beside the porter's list and
   tab = open_game()
   tab.resize(1366, 625)
   play_moves(tab, [("Hairpin", 103)])
-  expect ring_in(tab) == 15
+  expect ring_in(tab).size == 15
   expect tab.texts(css(".stamp"))[0] == "43% sure"
   expect text_of(tab, ".slip strong") == "You want the toast on top, don't you."
   for place in 1..=15 {
@@ -136,7 +128,7 @@ test "on any laptop, wherever the page is scrolled, the newest slip and every en
   }
 
   tab = open_night(night)
-  entries = ring_in(tab)
+  entries = ring_in(tab).size
   wait(1s)
   for (width, height) in [(1366, 625), (1100, 600), (1366, 700), (1366, 768), (1920, 950)] {
     tab.resize(width, height)

@@ -1,13 +1,14 @@
 import json
 import random
-import test_tabs { BrowserTab, becomes_true, css, open_tab, wait }
-import ../helpers { draft, on_ticket, open_game, play_moves, saved_diary, send_and_skip, text_of }
+import test_tabs { BrowserTab, css, wait }
+import ../helpers {
+  bell, calls_left, draft, entry, has_list, list_in, on_ticket, open_game, play_moves,
+  save_before_take_backs, saved_diary, second_tab, send_and_skip, text_of,
+}
 
 with test_tabs
 
 const button = "Take it back"
-
-fn second_tab() -> BrowserTab { open_tab("/", browser: "yours") }
 
 fn tallies(tab: BrowserTab) -> Text { text_of(tab, ".tallies li") }
 
@@ -127,17 +128,8 @@ test "a new night has its own take-back" {
   expect tallies(tab).starts_with("Lap 3/12") and tab.is_enabled(button)
 }
 
-// As the page wrote it before there were take-backs.
-const old_save = """
-  \{"seed":1,"earlier_winners":[],"moves":[
-  \{"room":\{"column":3,"row":3},"tile":\{"hairpin":"level"}},
-  \{"room":\{"column":4,"row":3},"tile":\{"twist":"level"}},
-  \{"room":\{"column":3,"row":3},"tile":\{"fork":"down"}},
-  \{"room":\{"column":5,"row":2},"tile":\{"fork":"right"}}],"calls":\{"made":[]}}
-  """
-
 test "an older save has its take-back, and a rotation comes back with the wrench, over any draft" {
-  tab = open_game(save: old_save)
+  tab = open_game(save: save_before_take_backs)
   expect tab.is_enabled(button)
   play_moves(tab, [(each("Wrench", "Bend"), 403)])
   expect tallies(tab).starts_with("Lap 7/12") and tile_in(tab, 204)?.starts_with("twist") == true
@@ -197,17 +189,6 @@ test "the move comes back turned as it was sent, and is an ordinary draft" {
   expect tab.count(css(".drafted")) == 0
 }
 
-const bell = "Ring the porter"
-
-fn calls_left(tab: BrowserTab) -> Text { text_of(tab, "#calls-left") }
-
-fn has_list(tab: BrowserTab) -> Bool { tab.count(css(".porter")) > 0 }
-
-fn entries_in(tab: BrowserTab) -> Int {
-  expect becomes_true(2s, () => tab.count(css(".porter li")) > 0)
-  tab.count(css(".porter li"))
-}
-
 test "a call on the turn that's undone stays spent, and buys no list when that lap comes again" {
   set_time_limit(180s)
   tab = open_game()
@@ -233,9 +214,9 @@ test "the list of the turn that you go back to returns at no cost, and there's n
   tab.click(bell)
   play_moves(tab, [("Hairpin", 103)])
   tab.click(bell)
-  expect entries_in(tab) == 15
+  expect list_in(tab).size == 15
   tab.press("u")
-  expect entries_in(tab) == 10 and calls_left(tab) == "0 calls left"
+  expect list_in(tab).size == 10 and calls_left(tab) == "0 calls left"
 
   play_moves(tab, [("Hairpin", 301)])
   tab.press("p")
@@ -246,8 +227,8 @@ test "the move comes back as the porter's pick only if it was that when you sent
   set_time_limit(180s)
   tab = open_game()
   tab.click(bell)
-  expect entries_in(tab) == 10
-  tab.click(css(".porter li:first-child button"))
+  expect list_in(tab).size == 10
+  tab.click(entry(1))
 
   // By hand it's the very move that he penciled in. The key sends a room that's pointed at.
   how = each("picked", "by hand", "pointed at")
@@ -263,7 +244,7 @@ test "the move comes back as the porter's pick only if it was that when you sent
   wait(1600ms)
   tab.press("f")
   tab.press("u")
-  expect entries_in(tab) == 10 and (text_of(tab, ".report"), on_ticket(tab, "coming")) == sent
+  expect list_in(tab).size == 10 and (text_of(tab, ".report"), on_ticket(tab, "coming")) == sent
   expect text_of(tab, ".place") == if how == "picked" { "1 of 4" } else { "" }
 }
 
