@@ -1,7 +1,7 @@
 // Ways to play the page, and to read it back.
 import json
 import test_tabs { BrowserTab, becomes_true, css, open_blank_tab, open_tab, wait }
-import ./basement/opponent { manner_in, reply }
+import ./basement/opponent { Manner, manner_in, reply }
 import ./rules/diary { Diary }
 import ./rules/helpers as rules { move }
 import ./rules/night { Night }
@@ -42,11 +42,12 @@ pub fn open_night(night: Night) -> BrowserTab {
   open_game(save: json.encode(Diary.of_night(night)))
 }
 
-// Plays your move and the basement's reply, with no page.
-pub fn exchange(edit night: Night, yours: Move) {
+// Plays your move and the basement's reply, with no page. Its manner is the round's by default.
+pub fn exchange(edit night: Night, yours: Move, manner: Manner? = none) {
   expect night.round.play(yours) is not none
   if night.round.verdict() is none {
-    expect night.round.play(reply(night.round, manner_in(night.round_number()))) is not none
+    answer = reply(night.round, manner else manner_in(night.round_number()))
+    expect night.round.play(answer) is not none
   }
 }
 

@@ -1,5 +1,6 @@
 import test_tabs { BrowserTab, wait }
 import ./helpers { draft, open_game, open_night, text_of }
+import ./rules/helpers as rules { idle }
 import ./rules/night { Night }
 
 with test_tabs, Speaker = FakeSpeaker {}
@@ -76,12 +77,7 @@ test "a tab in the background follows the night in silence, and sounds once it's
 test "a take-back is silent, even if it goes back to the lap on which a floor went dark" {
   set_time_limit(120s)
   var night = Night(1)
-  for _ in 0..8 {
-    position = copy night.round.position
-    idle = position.choices().first_where(it => it.made == position.sandwich) else panic("no move")
-    expect night.round.play(idle.move) is not none
-  }
-
+  idle(edit night, 8)
   tab = open_night(night)
   tab.click("Sound")
   tab.click("Take it back")

@@ -1,4 +1,5 @@
-import ../rules/helpers { move, position_of, stack }
+import ../helpers { exchange }
+import ../rules/helpers as rules { greedy_move, move, position_of, stack }
 import ../rules/night { Night }
 
 test "it takes a win, unless it's still being polite" {
@@ -15,23 +16,15 @@ test "it takes a win, unless it's still being polite" {
   expect (round.verdict() == some(:served(:basement))) == (polite_turns == 0)
 }
 
-// You make whatever earns the most crumbs.
-fn play_greedily(edit round: Round) {
-  best = round.position.choices()
-    .max_by(choice => crumbs_for(choice.made, round.your_order, round.position.seen))
-  expect round.play((best else panic("no legal move")).move) is not none
-}
-
 test "it plays whole rounds legally, and gets wise to a greedy player" {
   set_time_limit(120s)
   var belief_in_the_truth = 0.0
   for seed in 0..12 {
-    var round = Night(u32(seed)).round, belief = 0.0
-    while round.verdict() is none {
-      belief = deduce(round.turns_by(:you)).chance_of(round.your_order)
+    var night = Night(u32(seed)), belief = 0.0
+    while night.round.verdict() is none {
+      belief = deduce(night.round.turns_by(:you)).chance_of(night.round.your_order)
       expect belief > 0.0
-      play_greedily(edit round)
-      if round.verdict() is none { expect round.play(reply(round, manner_in(3))) is not none }
+      exchange(edit night, greedy_move(night.round), manner: manner_in(3))
     }
 
     belief_in_the_truth += belief / 12.0
@@ -46,7 +39,7 @@ test "with a longer shortlist, it leaves you fewer chances" {
   var risks = [0.0, 0.0]
   for seed in 0..8 {
     var round = Night(u32(seed)).round
-    play_greedily(edit round)
+    expect round.play(greedy_move(round)) is not none
     for index, shortlist in [1, 5] {
       chosen = reply(round, Manner { polite_turns: 1, shortlist })
       left = (round.position.after(chosen) else panic("an illegal move")).within_reach()
@@ -58,31 +51,22 @@ test "with a longer shortlist, it leaves you fewer chances" {
 }
 
 test "it still answers where a tile off the route would jam the lap" {
-  night = Night.after_rounds(3489, [:you, :basement, :you, :basement]) else panic("two all")
+  var night = Night.after_rounds(3489, [:you, :basement, :you, :basement]) else panic("two all")
   yours = [
     move(201, :fork(:left)), move(405, :fork(:down)), move(103, :junction(:left)),
     move(102, :bend(:rising)), move(202, :junction(:down)), move(105, :fork(:left)),
   ]
 
-  var round = copy night.round
-  for next in yours {
-    expect round.play(next) is not none
-    expect round.play(reply(round, manner_in(5))) is not none
-  }
+  for next in yours { exchange(edit night, next) }
+  expect night.round.turns.size == 12
 }
 
 // The round once you've made these moves, with a reply to each but the last.
-fn round_after(night: Night, yours: [Move]) -> Round {
-  var round = copy night.round
-  for index, next in yours {
-    if index > 0 {
-      expect round.play(reply(round, manner_in(night.round_number()))) is not none
-    }
-
-    expect round.play(next) is not none
-  }
-
-  round
+fn round_after(take night: Night, yours: [Move]) -> Round {
+  last = yours.size - 1
+  for next in yours[..last] { exchange(edit night, next) }
+  expect night.round.play(yours[last]) is not none
+  night.round
 }
 
 test "in round 1 it may still make the order that it has named" {

@@ -1,6 +1,6 @@
-import ../rules/helpers { move, stack }
+import ../helpers { exchange }
+import ../rules/helpers as rules { move, stack }
 import ../rules/night { Night }
-import ./opponent { manner_in, reply }
 
 // A turn in which any sandwich could have been made.
 fn turn(made: Str) -> Turn {
@@ -47,18 +47,16 @@ test "a bluff makes it take a guess back" {
 }
 
 test "a slip doesn't take a guess back and then make it again" {
-  var round = (Night.after_rounds(71, [:you]) else panic("nobody has three")).round
+  var night = Night.after_rounds(71, [:you]) else panic("nobody has three")
   yours = [
     move(301, :in_tray(:level)), move(404, :hairpin(:level)), move(204, :bend(:falling)),
     move(202, :fork(:left)), move(103, :twist(:level)),
   ]
 
-  for next in yours {
-    expect round.play(next) is not none
-    expect round.play(reply(round, manner_in(2))) is not none
-  }
+  for next in yours { exchange(edit night, next) }
+  expect night.round.turns.size == 10
 
-  slip = deductions(round, 2)[4]
+  slip = deductions(night.round, 2)[4]
   expect slip.remark == "We said the tomato at the bottom. Kindly shred that."
   expect not slip.guess.contains("the tomato at the bottom")
 }

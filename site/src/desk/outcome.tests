@@ -1,10 +1,9 @@
 import json
 import test_tabs { BoundingBox, BrowserTab, becomes_true, css, wait }
-import ../basement/opponent { manner_in, reply }
-import ../helpers { draft, in_scene, open_game, play_moves, saved_diary, text_of }
+import ../helpers { draft, exchange, in_scene, open_game, play_moves, saved_diary, text_of }
 import ../rules/diary { Diary }
+import ../rules/helpers as rules { greedy_move }
 import ../rules/night { Night }
-import ../rules/sandwich { crumbs_for }
 
 with test_tabs
 
@@ -53,16 +52,7 @@ fn night_taken_by(champion: Player) -> Night {
   for seed in 0..30 {
     var night =
       Night.after_rounds(u32(seed), [:you, :basement, :basement, :you]) else panic("two all")
-    while night.round.verdict() is none {
-      round = copy night.round
-      best = round.position.choices()
-          .max_by(it => crumbs_for(it.made, round.your_order, round.position.seen))
-        else panic("no legal move")
-      _ = night.round.play(
-        if round.position.mover() == :you { best.move } else { reply(round, manner_in(5)) }
-      )
-    }
-
+    while night.round.verdict() is none { exchange(edit night, greedy_move(night.round)) }
     if night.champion() == champion { return night }
   }
 

@@ -6,6 +6,7 @@ import ../helpers {
   open_game, open_night, pick_in, play_moves, ring_in, save_before_the_porter, saved_diary,
   second_tab, send_and_skip, text_of,
 }
+import ../rules/helpers as rules { idle }
 import ../rules/night { Night }
 
 // A list takes the simulated browser several seconds to work out, hence the time limits.
@@ -342,12 +343,7 @@ test "the list works by keys alone, and by touch" {
 // Three of your turns are left, and with half the floors dark a list is quick to work out.
 fn night_on_lap_7() -> Night {
   var night = Night(1)
-  for _ in 0..6 {
-    position = copy night.round.position
-    idle = position.choices().first_where(it => it.made == position.sandwich) else panic("no move")
-    expect night.round.play(idle.move) is not none
-  }
-
+  idle(edit night, 6)
   night
 }
 

@@ -1,3 +1,5 @@
+import ./helpers { idle }
+
 test "a round has two calls, each on a turn of your own, and the next round has two more" {
   var night = Night(1), calls = Calls(), left = List<Int>()
   for laps in 0..6 {
@@ -5,11 +7,7 @@ test "a round has two calls, each on a turn of your own, and the next round has 
     calls.ring(night)
     left.push(calls.left(night))
     expect calls.has_rung(night) == (laps is 0 | 2)
-
-    // A move that leaves the sandwich as it is can't end the round.
-    position = copy night.round.position
-    idle = position.choices().first_where(it => it.made == position.sandwich) else panic("no move")
-    expect night.round.play(idle.move) is not none
+    idle(edit night, 1)
   }
 
   expect left == [1, 1, 0, 0, 0, 0]
