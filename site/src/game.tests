@@ -2,8 +2,8 @@ import json
 import random
 import test_tabs { BrowserTab, becomes_true, css, open_blank_tab, open_tab, wait }
 import ./helpers {
-  draft, on_ticket, open_game, play_moves, saved_diary, saved_round, second_tab, send_and_skip,
-  text_of,
+  draft, on_ticket, open_game, open_third_round, play_moves, saved_diary, saved_round, second_tab,
+  send_and_skip, text_of,
 }
 import ./rules/grid { Room, offices }
 import ./rules/tiles { Kind }
@@ -142,11 +142,6 @@ test "the sandwich flies, unless less motion has been asked for" {
   expect becomes_true(8s, () => on_ticket(tab, "now") == "tomato on cheese on toast on pickle")
 }
 
-fn open_third_round(seed: u32) -> BrowserTab {
-  save = json.encode(Diary { seed, earlier_winners: [:you, :basement] })
-  open_game(save: save, browser: "seed {seed}")
-}
-
 test "the same clicks get the same replies and slips, whatever your order is" {
   set_time_limit(120s)
 
@@ -166,49 +161,4 @@ test "the same clicks get the same replies and slips, whatever your order is" {
       if not tab.is_disabled("Send it") { send_and_skip(tab) }
     }
   }
-}
-
-// Sends a tile that has been rotated this often, and skips its lap but not the reply's.
-fn send_rotated(tab: BrowserTab, tool: Str, room: Int, turns: Int) {
-  draft(tab, tool, room)
-  for _ in 0..turns { tab.click("Rotate") }
-  tab.click("Send it")
-  tab.click("Skip the lap")
-}
-
-// Waits for the basement's move, skips its lap, and says what it was.
-fn reply_in(tab: BrowserTab) -> Text {
-  wait(1600ms)
-  report = text_of(tab, ".report")
-  tab.click("Skip the lap")
-  report.strip_suffix(". The blower sighs.") else panic("no lap was flying")
-}
-
-fn expect_named_and_not_served(tab: BrowserTab, stamp: Str, order: Str, next_lap: Int) {
-  expect tab.texts(css(".stamp"))[0] == stamp
-  expect tab.texts(css(".slip strong"))[0] == "It's {order}, isn't it."
-  _ = reply_in(tab)
-  expect on_ticket(tab, "now") != order and text_of(tab, ".report").starts_with("Your move.")
-  expect text_of(tab, ".tallies li").starts_with("Lap {next_lap}/12")
-}
-
-test "the basement doesn't serve the order that it has just named, and its other replies stand" {
-  tab = open_third_round(488)
-  send_rotated(tab, "Hairpin", 202, 1)
-  expect reply_in(tab) == "The basement laid the junction in room 302"
-  send_rotated(tab, "Twist", 403, 0)
-  expect reply_in(tab) == "The basement laid the hairpin in room 203"
-  send_rotated(tab, "Fork", 105, 0)
-  expect_named_and_not_served(tab, "73% sure", "toast on cheese on pickle on tomato", 7)
-}
-
-test "nor does it serve one that it's nearly certain of" {
-  tab = open_third_round(328)
-  for (tool, room, turns) in [("Twist", 404, 1), ("Hairpin", 105, 0), ("Fork", 204, 2)] {
-    send_rotated(tab, tool, room, turns)
-    _ = reply_in(tab)
-  }
-
-  send_rotated(tab, "Twist", 204, 0)
-  expect_named_and_not_served(tab, "96% sure", "pickle on tomato on cheese on toast", 9)
 }

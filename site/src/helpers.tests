@@ -42,6 +42,11 @@ pub fn open_night(night: Night) -> BrowserTab {
   open_game(save: json.encode(Diary.of_night(night)))
 }
 
+pub fn open_third_round(seed: u32) -> BrowserTab {
+  save = json.encode(Diary { seed, earlier_winners: [:you, :basement] })
+  open_game(save: save, browser: "seed {seed}")
+}
+
 // Plays your move and the basement's reply, with no page. Its manner is the round's by default.
 pub fn exchange(edit night: Night, yours: Move, manner: Manner? = none) {
   expect night.round.play(yours) is not none
@@ -64,17 +69,32 @@ pub fn night_with_the_longest_list() -> Night {
   night
 }
 
-pub fn draft(tab: BrowserTab, tool: Str, room: Int) {
+// `turns` is how often the tile is then rotated.
+pub fn draft(tab: BrowserTab, tool: Str, room: Int, turns: Int = 0) {
   tab.click(tool)
   tab.click("Room {room}")
+  for _ in 0..turns { tab.click("Rotate") }
+}
+
+// Sends the draft, and skips your lap.
+pub fn send(tab: BrowserTab) {
+  tab.click("Send it")
+  tab.click("Skip the lap")
+}
+
+// Waits for the basement's reply, skips its lap if there is one, and gives what the tray said of
+// it.
+pub fn skip_reply(tab: BrowserTab) -> Text {
+  wait(1600ms)
+  report = text_of(tab, ".report")
+  if report != "The round is over." { tab.click("Skip the lap") }
+  report
 }
 
 // Sends the draft, and skips both your lap and the basement's.
 pub fn send_and_skip(tab: BrowserTab) {
-  tab.click("Send it")
-  tab.click("Skip the lap")
-  wait(1600ms)
-  if text_of(tab, ".report") != "The round is over." { tab.click("Skip the lap") }
+  send(tab)
+  _ = skip_reply(tab)
 }
 
 pub fn text_of(tab: BrowserTab, selector: Str) -> Text { tab.texts(css(selector)).join(" | ") }

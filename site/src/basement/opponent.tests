@@ -1,4 +1,7 @@
-import ../helpers { exchange }
+import test_tabs { BrowserTab, css }
+import ../helpers {
+  draft, exchange, on_ticket, open_third_round, send, send_and_skip, skip_reply, text_of,
+}
 import ../rules/helpers as rules { greedy_move, move, position_of, stack }
 import ../rules/night { Night }
 
@@ -84,4 +87,38 @@ test "naming an order doesn't change a reply that wouldn't have made it" {
   round = round_after(night, [move(402, :in_tray(:upright)), move(403, :fork(:right))])
   expect deduce(round.turns_by(:you)).favorite() is not none
   expect reply(round, manner_in(3)) == move(105, :hairpin(:level))
+}
+
+// Sends the draft, which makes the basement name this order, and lets it reply.
+fn expect_named_and_not_served(tab: BrowserTab, stamp: Str, order: Str, next_lap: Int) {
+  send(tab)
+  expect tab.texts(css(".stamp"))[0] == stamp
+  expect tab.texts(css(".slip strong"))[0] == "It's {order}, isn't it."
+  expect skip_reply(tab).ends_with("The blower sighs.")
+  expect on_ticket(tab, "now") != order and text_of(tab, ".report").starts_with("Your move.")
+  expect text_of(tab, ".tallies li").starts_with("Lap {next_lap}/12")
+}
+
+test "it doesn't serve the order that it has just named, and its other replies stand"
+    with test_tabs {
+  tab = open_third_round(488)
+  draft(tab, "Hairpin", 202, turns: 1)
+  send(tab)
+  expect skip_reply(tab) == "The basement laid the junction in room 302. The blower sighs."
+  draft(tab, "Twist", 403)
+  send(tab)
+  expect skip_reply(tab) == "The basement laid the hairpin in room 203. The blower sighs."
+  draft(tab, "Fork", 105)
+  expect_named_and_not_served(tab, "73% sure", "toast on cheese on pickle on tomato", 7)
+}
+
+test "nor does it serve one that it's nearly certain of" with test_tabs {
+  tab = open_third_round(328)
+  for (tool, room, turns) in [("Twist", 404, 1), ("Hairpin", 105, 0), ("Fork", 204, 2)] {
+    draft(tab, tool, room, turns: turns)
+    send_and_skip(tab)
+  }
+
+  draft(tab, "Twist", 204)
+  expect_named_and_not_served(tab, "96% sure", "pickle on tomato on cheese on toast", 9)
 }
