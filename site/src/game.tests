@@ -2,8 +2,8 @@ import json
 import random
 import test_tabs { BrowserTab, becomes_true, css, open_blank_tab, open_tab, wait }
 import ./helpers {
-  draft, on_ticket, open_game, open_third_round, play_moves, saved_diary, saved_round, second_tab,
-  send_and_skip, text_of,
+  calls_left, draft, on_ticket, open_game, open_third_round, play_moves, saved_diary, saved_round,
+  second_tab, send_and_skip, text_of,
 }
 import ./rules/grid { Room, offices }
 import ./rules/tiles { Kind }
@@ -43,6 +43,18 @@ test "a save that's damaged, or breaks the rules, gives way to a new night" {
   tab.store(:local, "night", text)
   tab.visit("/")
   expect text_of(tab, ".tallies li").starts_with("Lap 1/12") and tab.count(css(".won")) == 0
+}
+
+test "so does a save with three calls in a round, or two take-backs" {
+  spent = each(
+    `"calls":{"made":[{"round_number":2,"laps":0},{"round_number":2,"laps":2},`
+      + `{"round_number":2,"laps":4}]}`,
+    `"take_backs":{"rounds":[1,1]}`,
+  )
+
+  tab = open_game(save: `{"seed":1,"earlier_winners":["you"],` + spent + `}`)
+  expect tab.is_visible("Play for it") and text_of(tab, ".spike .stamp") == "Round 1"
+  expect calls_left(tab) == "2 calls left" and tab.count(css(".won")) == 0
 }
 
 test "closing the invitation in a tab that was left open doesn't lose the night" {

@@ -1,6 +1,8 @@
 import json
 import test_tabs { BoundingBox, BrowserTab, becomes_true, css, wait }
-import ../helpers { draft, exchange, in_scene, open_game, play_moves, saved_diary, text_of }
+import ../helpers {
+  draft, exchange, in_scene, open_game, play_moves, saved_diary, second_tab, text_of,
+}
 import ../rules/diary { Diary }
 import ../rules/helpers as rules { greedy_move }
 import ../rules/night { Night }
@@ -33,6 +35,21 @@ test "you can serve the basement by mistake, and go on after closing the verdict
   expect text_of(tab, ".stamp") == "Round 2"
 }
 
+test "each tab closes its own dialog, which a reload brings back, and either goes on for both" {
+  (tab, other) = (open_game(), second_tab())
+  play_moves(tab, [("Hairpin", 103), ("Hairpin", 101)])
+  expect [tab, other].all(it => text_of(it, "dialog h2") == "Lunch is served!")
+  tab.press("escape")
+  expect text_of(tab, ".tray > button") == "Next round" and tab.count(css("dialog")) == 0
+  expect text_of(other, "dialog h2") == "Lunch is served!"
+
+  tab.reload()
+  expect not tab.is_visible("Next round")
+  wait(1s)
+  tab.click(css("dialog button", text: "Next round"))
+  expect [tab, other].all(it => text_of(it, ".stamp") == "Round 2" and it.count(css("dialog")) == 0)
+}
+
 const to_crumbs: List<(Str, Int)> = [
   ("Bend", 105), ("Bend", 405), ("Bend", 204), ("Bend", 202), ("Fork", 305), ("Twist", 105),
 ]
@@ -45,6 +62,19 @@ test "when the last floor goes dark, the crumbs are counted" {
   expect tab.count(css(".darkness.fallen")) == 4
   expect text_of(tab, "dialog h2") == "The basement's round, on crumbs"
   expect text_of(tab, "dialog b") == "1 crumb | 2 crumbs"
+}
+
+test "a tie on crumbs is yours" {
+  tab = open_game()
+  play_moves(tab, [
+    ("Hairpin", 104), ("Twist", 303), ("Fork", 203), ("In-tray", 102), ("In-tray", 103),
+    ("Bend", 104),
+  ])
+  wait(1s)
+  expect text_of(tab, "dialog h2") == "Your round, on crumbs"
+  expect text_of(tab, "dialog b") == "3 crumbs | 3 crumbs"
+  expect text_of(tab, "dialog .slip p")
+    == "Lights out. We've counted the crumbs by feel, and the round is yours."
 }
 
 // A night that went to a fifth round, in which you made whatever earned the most crumbs.

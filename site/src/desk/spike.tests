@@ -2,8 +2,8 @@ import random
 import test_tabs { BrowserTab, css, wait }
 import ../basement/deduction { deduce, percent }
 import ../helpers {
-  draft, entry, exchange, night_with_the_longest_list, open_game, open_night, play_moves, ring_in,
-  send_and_skip, text_of,
+  draft, entry, exchange, night_with_the_longest_list, open_game, open_night, open_third_round,
+  play_moves, ring_in, send_and_skip, text_of,
 }
 import ../rules/helpers as rules { move }
 
@@ -40,6 +40,25 @@ test "each slip guesses from the moves so far, and not from your real order" {
 
   pickle_on_top = deduce(helpers.saved_round(tab).turns[..1]).chance_that(it => it[3] == :pickle)
   expect tab.texts(css(".pink .stamp"))[1] == "{percent(pickle_on_top)}% sure"
+}
+
+test "a slip may venture a long shot, which the next one shreds" {
+  tab = open_third_round(83)
+  for (tool, room, turns) in [
+    ("Twist", 404, 0), ("Junction", 404, 3), ("Fork", 205, 0), ("Twist", 201, 1), ("Fork", 102, 0),
+  ] {
+    draft(tab, tool, room, turns: turns)
+    send_and_skip(tab)
+  }
+
+  (stamps, slips) =
+    (tab.texts(css(".pink .stamp")).reversed(), tab.texts(css(".pink p")).reversed())
+  expect stamps == ["41% sure", "54% sure", "32% sure", "7% sure", "60% sure"]
+  expect slips[2].ends_with("Might you want the pickle second from the bottom?")
+  expect slips[3].ends_with("Might you want the cheese on top?")
+  expect slips[4]
+    == "We said the cheese on top. Kindly shred that. "
+      + "You want the tomato second from the top, don't you."
 }
 
 // Whether all of it is in the window and in the box that scrolls it, clear of that box's last

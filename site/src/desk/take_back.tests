@@ -2,8 +2,8 @@ import json
 import random
 import test_tabs { BrowserTab, css, wait }
 import ../helpers {
-  bell, calls_left, draft, entry, has_list, list_in, on_ticket, open_game, play_moves,
-  save_before_take_backs, saved_diary, second_tab, send_and_skip, text_of,
+  bell, calls_left, draft, entry, has_list, list_in, on_ticket, open_game, pick_in, play_moves,
+  ring_in, save_before_take_backs, saved_diary, second_tab, send_and_skip, text_of,
 }
 
 with test_tabs
@@ -221,6 +221,75 @@ test "the list of the turn that you go back to returns at no cost, and there's n
   play_moves(tab, [("Hairpin", 301)])
   tab.press("p")
   expect calls_left(tab) == "0 calls left" and tab.is_disabled(bell) and not has_list(tab)
+}
+
+// You've rung on laps 1 and 3, and taken back the move between them.
+const save_with_all_spent = `{"seed":1,"earlier_winners":[],"moves":[],"calls":{"made":[`
+  + `{"round_number":1,"laps":0,"is_undone":false},{"round_number":1,"laps":2,"is_undone":true}]},`
+  + `"take_backs":{"rounds":[1]}}`
+
+test "the porter's remark follows a take-back, and the save has both calls and the take-back" {
+  set_time_limit(180s)
+  tab = open_game()
+  first_list = ring_in(tab)
+  expect text_of(tab, ".porter p") == "That's all these pipes will do. I've known them forty years."
+  play_moves(tab, [("Hairpin", 103)])
+  _ = ring_in(tab)
+  expect text_of(tab, ".porter p") == "That first one's yours, I believe. Not a word downstairs."
+  tab.click(button)
+  expect list_in(tab) == first_list
+  expect text_of(tab, ".porter p") == "That's the lot. Don't ring again, I've a kettle on."
+  expect tab.stored(:local, "night") == save_with_all_spent
+}
+
+// Checks that it's lap 1 with his list, and that the hairpin in 103 finds nothing left to spend.
+fn expect_all_to_stay_spent(tab: BrowserTab) {
+  expect tallies(tab).starts_with("Lap 1/12")
+  expect list_in(tab).size == 10 and calls_left(tab) == "0 calls left"
+  tab.press("escape")
+  play_moves(tab, [("Hairpin", 103)])
+  expect tallies(tab).starts_with("Lap 3/12")
+  expect not has_list(tab) and calls_left(tab) == "0 calls left" and tab.is_disabled(bell)
+  expect_no_take_back(tab)
+}
+
+test "that save opens in a fresh browser with its list, no draft, and nothing left to spend" {
+  set_time_limit(180s)
+  tab = open_game(save: save_with_all_spent)
+  expect tab.count(css(".drafted")) == 0
+  expect_all_to_stay_spent(tab)
+}
+
+test "with no room to save, the calls and the take-back stay spent until a reload" {
+  set_time_limit(180s)
+  tab = open_game()
+  tab.set_storage_full(true)
+  tab.click(bell)
+  play_moves(tab, [("Hairpin", 103)])
+  tab.click(bell)
+  tab.click(button)
+  expect_all_to_stay_spent(tab)
+  tab.reload()
+  expect tallies(tab).starts_with("Lap 1/12") and calls_left(tab) == "2 calls left"
+}
+
+test "a pick that's taken back keeps its place among the entry's rooms, unless you've reloaded" {
+  set_time_limit(180s)
+  (is_reloaded, place, next_pick) = each(
+    (false, "2 of 4", "Lay the hairpin in room 401, 3 of 4"),
+    (true, "", "Lay the hairpin in room 301, 1 of 4"),
+  )
+
+  tab = open_game()
+  _ = ring_in(tab)
+  _ = pick_in(tab, 1)
+  expect pick_in(tab, 1) == "Lay the hairpin in room 302, 2 of 4"
+  send_and_skip(tab)
+  if is_reloaded { tab.reload() }
+  tab.click(button)
+  expect list_in(tab).size == 10 and is_pressed(tab, "Room 302") and is_pressed(tab, "Hairpin")
+  expect text_of(tab, ".place") == place and tab.count(css(".picked")) == Int(not is_reloaded)
+  expect pick_in(tab, 1) == next_pick
 }
 
 test "the move comes back as the porter's pick only if it was that when you sent it" {
