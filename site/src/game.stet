@@ -26,7 +26,7 @@ pub live manner = manner_in(@night.round_number())
 pub live position = @round.position
 pub live board = @latest.round.position.board
 pub live verdict = @round.verdict()
-pub live is_your_turn = @flight is none and @verdict is none and @position.mover() == :you
+pub live is_your_turn = @flight is none and @round.is_your_turn()
 pub live is_basement_thinking = @flight is none and @verdict is none and not @is_your_turn
 pub live last_stop = last_stop_in(@latest)
 

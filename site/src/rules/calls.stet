@@ -28,10 +28,7 @@ pub fn Calls.left(self, night: Night) -> Int {
 pub fn Calls.has_rung(self, night: Night) -> Bool { @made.has(call_now(night)) }
 
 pub fn Calls.can_ring(self, night: Night) -> Bool {
-  night.round.verdict() is none
-    and night.round.position.mover() == :you
-    and @left(night) > 0
-    and not @has_rung(night)
+  night.round.is_your_turn() and @left(night) > 0 and not @has_rung(night)
 }
 
 // Does nothing if you can't ring.

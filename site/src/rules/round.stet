@@ -75,6 +75,9 @@ pub fn Round.verdict(self) -> Verdict? {
   :on_crumbs(if @crumbs(:you) >= @crumbs(:basement) { :you } else { :basement })
 }
 
+// Whether the round is still on, and the next move is yours.
+pub fn Round.is_your_turn(self) -> Bool { @verdict() is none and @position.mover() == :you }
+
 // Makes a move, and returns the lap that follows it. It's none if the move is refused.
 pub fn Round.play(edit self, move: Move) -> Lap? {
   claim (result is not none) == (old @verdict() is none and (old @position).after(move) is not none)

@@ -15,8 +15,7 @@ pub TakeBacks is Json
 pub fn TakeBacks.new() -> TakeBacks { TakeBacks {} }
 
 pub fn TakeBacks.can_take_back(self, night: Night) -> Bool {
-  night.round.verdict() is none
-    and night.round.position.mover() == :you
+  night.round.is_your_turn()
     and night.round.turns.size >= 2
     and not @rounds.has(night.round_number())
 }
