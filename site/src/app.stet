@@ -10,7 +10,7 @@ import ./desk/ticket { Ticket }
 import ./desk/tray { Tray }
 import ./game
 import ./keys
-import ./rules/diary { Diary }
+import ./rules/night { Night }
 import ./rules/round { Round }
 import ./scene/scene { Scene }
 import ./sound
@@ -21,7 +21,7 @@ with Speaker = WebAudio {}
 
 // Only these two make a move, and each has claims about which move that is.
 claim never uses game.play except [workbench.send, game.make_reply]
-claim never uses Round.play except [game.launch, Diary.replay]
+claim never uses Round.play except [game.launch, Night.replay]
 claim never uses game.launch except [game.play]
 
 // Only `tone` starts a sound, and it has a claim about when.

@@ -24,7 +24,7 @@ pub fn Diary.of_night(
   Diary {
     seed: night.seed,
     earlier_winners: night.earlier_winners,
-    moves: night.round.turns.map(turn => turn.move),
+    moves: night.round.moves(),
     calls,
     take_backs,
   }
@@ -47,15 +47,7 @@ pub fn Diary.replay(self) -> Night? {
       and it.round.turns.map(turn => turn.move) == @moves
   }
 
-  var night = try Night.after_rounds(@seed, @earlier_winners)
-  for index, move in @moves {
-    invariant night.seed == @seed and night.earlier_winners == @earlier_winners
-    invariant night.round.turns.map(turn => turn.move) == @moves[..index]
-
-    _ = try night.round.play(move)
-  }
-
-  night
+  Night.replay(@seed, @earlier_winners, @moves)
 }
 
 // Your calls have no say in the night, which is all that the basement's moves and slips come from.

@@ -1,7 +1,7 @@
 // A night is a match, which goes to the first player to take three rounds.
 import random
 import ./board { Board }
-import ./position { Player, Position }
+import ./position { Move, Player, Position }
 import ./round { Round, is_fair_order }
 import ./sandwich { Stack, is_whole, menu }
 
@@ -36,6 +36,24 @@ pub fn Night.after_rounds(seed: u32, winners: [Player]) -> Night? {
   }
 
   Night { seed, earlier_winners: winners, round: deal(seed, winners.size + 1) }
+}
+
+// The night that these moves lead to, in the round that follows these winners. It's none if no
+// night could have gone that way.
+pub fn Night.replay(seed: u32, winners: [Player], moves: [Move]) -> Night? {
+  claim if result is some(it) {
+    it.seed == seed and it.earlier_winners == winners and it.round.moves() == moves
+  }
+
+  var night = try Night.after_rounds(seed, winners)
+  for index, move in moves {
+    invariant night.seed == seed and night.earlier_winners == winners
+    invariant night.round.moves() == moves[..index]
+
+    _ = try night.round.play(move)
+  }
+
+  night
 }
 
 fn deal(seed: u32, number: Int) -> Round {

@@ -39,6 +39,8 @@ pub spec fn is_fair_order(order: Stack, start: Position) -> Bool {
   is_whole(order) and order != start.sandwich and not start.can_make(order)
 }
 
+pub fn Round.moves(self) -> List<Move> { @turns.map(turn => turn.move) }
+
 pub fn Round.turns_by(self, player: Player) -> List<Turn> {
   @turns.filter(turn => turn.mover == player)
 }

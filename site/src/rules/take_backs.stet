@@ -1,8 +1,7 @@
 // Taking back a move. The record of it isn't part of the Night, so the basement can't hear of it.
 import json { Json }
-import ./diary { Diary }
 import ./night { Night }
-import ./position { Move }
+import ./position { Move, Player }
 
 // The rounds of one night in which you've taken back a move.
 pub type TakeBacks { pub readonly rounds: List<Int> = [] }
@@ -48,18 +47,30 @@ pub fn TakeBacks.take_back(edit self, edit night: Night) -> Move? {
 fn rewind(night: Night) -> (Night, Move) {
   require night.round.turns.size >= 2
 
-  var diary = Diary.of_night(night)
-  move = copy diary.moves[diary.moves.size - 2]
-  diary.moves.truncate(diary.moves.size - 2)
-  (diary.replay() else panic("these moves have been played before"), move)
+  moves = night.round.moves()
+  kept = moves.size - 2
+  earlier = Night.replay(night.seed, night.earlier_winners, moves[..kept])
+  (earlier else panic("these moves have been played before"), moves[kept])
 }
 
 // The basement forgets. Wherever legal moves have led, a move and a reply that are taken back leave
 // the very night that was there before, which is all that its moves and slips come from.
-pub proof fn rewinding_leaves_no_trace(so_far: Diary, move: Move, reply: Move) {
-  claim if so_far.replay() is some(before)
+pub proof fn rewinding_leaves_no_trace(
+  seed: u32,
+  winners: List<Player>,
+  so_far: List<Move>,
+  move: Move,
+  reply: Move,
+) {
+  claim if Night.replay(seed, winners, so_far) is some(before)
       and before.round.after(move) is some(sent)
       and sent.after(reply) is some(round) {
     rewind(Night { ..before, round }) == (before, move)
   }
+
+  before = Night.replay(seed, winners, so_far) else return
+  sent = before.round.after(move) else return
+  round = sent.after(reply) else return
+  prove round.moves() == so_far + [move, reply]
+  prove round.moves()[..so_far.size] == so_far
 }
