@@ -1,33 +1,28 @@
-// The night that's being played, and the laps that follow each move.
+// The night that's being played, and the moves in it.
 import json
 import storage
 import ./basement/opponent { manner_in, reply }
+import ./blower { Flight }
 import ./rules/diary { Diary, calls_in, take_backs_in }
-import ./rules/lap { Lap }
 import ./rules/night { Night }
 import ./rules/position { Move }
 import ./scene/track { Point }
 import ./scene/trail { basement_desk, resting_place, trails, your_desk }
 
-// A move counts as soon as it's made, but the page shows the night as it was until the lap is over.
-pub data Flight { before: Night, move: Move, lap: Lap, duration: F64 }
-
 live diary = storage.slot<Diary?>("night", none, on.outside_change: catch_up())
 
 var latest = @diary.value?.replay() else fresh_night()
 pub var is_first_visit = @diary.value is none
-pub var flight: Flight? = none
-pub var flight_time = 0.0
 var is_behind = false
 
-pub live night = if @flight is some(flight) { flight.before } else { @latest }
+pub live night = if blower.flight is some(flight) { flight.before } else { @latest }
 pub live round = @night.round
 pub live manner = manner_in(@night.round_number())
 pub live position = @round.position
 pub live board = @latest.round.position.board
 pub live verdict = @round.verdict()
-pub live is_your_turn = @flight is none and @round.is_your_turn()
-pub live is_basement_thinking = @flight is none and @verdict is none and not @is_your_turn
+pub live is_your_turn = blower.flight is none and @round.is_your_turn()
+pub live is_basement_thinking = blower.flight is none and @verdict is none and not @is_your_turn
 pub live last_stop = last_stop_in(@latest)
 
 // Calls and take-backs are kept in the save alone, so no tab has a count that could fall behind.
@@ -51,8 +46,7 @@ pub fn play(move: Move) {
   claim before launch(_, launched) { launched == move }
   claim launch.calls.size == 1
 
-  @flight = launch(edit @latest, move) else return
-  @flight_time = 0.0
+  blower.start(launch(edit @latest, move) else return)
   save()
 }
 
@@ -79,8 +73,6 @@ fn launch(edit tonight: Night, move: Move) -> Flight? {
   trail = trails(tonight.round.position.board, before.round.position.sandwich, lap)[0]
   Flight { before, move, lap, duration: trail.arrival_at(last_stop_in(tonight)) }
 }
-
-pub fn land() { @flight = none }
 
 pub fn ring() {
   // Another tab may have moved or rung since this one last heard.
@@ -117,7 +109,7 @@ pub fn start_next_round() {
 
 pub fn start_new_night() {
   @latest = fresh_night()
-  @flight = none
+  blower.land()
   save()
 }
 
@@ -153,7 +145,7 @@ fn catch_up() {
   if saved.is_only_the_reply_to(@latest) { return }
   @latest = saved.replay() else return
   @is_first_visit = false
-  @flight = none
+  blower.land()
 }
 
 // A save that finds this tab behind leaves it to catch up here, once the move is over.
@@ -162,29 +154,6 @@ task look_again {
 
   @diary.read_again()
   @is_behind = false
-}
-
-task fly {
-  run while @flight is not none
-
-  if Window.matches_media("(prefers-reduced-motion: reduce)") {
-    await sleep(2s)
-  } else {
-    await animate()
-  }
-
-  land()
-}
-
-fn animate() {
-  var last_frame = await Window.next_frame()
-  while @flight_time < (@flight?.duration else 0.0) {
-    now = await Window.next_frame()
-
-    // A hidden tab gets no frames, so a long gap counts as a short one.
-    @flight_time += min(now - last_frame, 100.0)
-    last_frame = now
-  }
 }
 
 task answer {
@@ -196,7 +165,7 @@ task answer {
 
 fn make_reply() {
   // It never takes your turn, or moves while a lap is flying.
-  claim before play(_) { @flight is none and @round.position.laps % 2 == 1 }
+  claim before play(_) { blower.flight is none and @round.position.laps % 2 == 1 }
 
   // Nothing goes into its move but this round as it stands, and `reply` can't peek at that.
   claim before play(move) { move == reply(@round, manner_in(@night.round_number())) }

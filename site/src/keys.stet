@@ -2,6 +2,7 @@
 import widgets/shortcuts { Command }
 import ./desk/drafts { Tool }
 import ./desk/porter
+import ./blower
 import ./game
 import ./rules/grid { Heading, Room, inlet, offices }
 import ./workbench
@@ -38,7 +39,7 @@ pub fn press(event: KeyEvent) {
     :rotate => workbench.rotate()
     :send => workbench.send()
     :erase => workbench.erase()
-    :skip => game.land()
+    :skip => blower.land()
     :ring => porter.ring()
     :take_back => workbench.take_back()
   }

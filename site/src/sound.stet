@@ -1,5 +1,6 @@
 // The building's noises, which are all synthesized.
 import storage
+import ./blower
 import ./game
 import ./rules/position { laps_per_floor }
 import ./speaker { Speaker, Tone }
@@ -14,7 +15,7 @@ pub fn wake() {
   if @is_on { Speaker.wake() }
 }
 
-live is_blowing = game.flight is not none
+live is_blowing = blower.flight is not none
 live laps = game.position.laps
 var laps_announced = 0
 

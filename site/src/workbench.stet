@@ -1,5 +1,6 @@
 // The move that you're thinking about.
 import ./desk/drafts { Tool, draft_for, tool_for, turns_for }
+import ./blower
 import ./game
 import ./rules/grid { Room }
 import ./rules/position { Move, Position }
@@ -124,7 +125,7 @@ pub fn send() {
   // It sends the move whose lap is being previewed, and only on your turn.
   spec position = old game.position
   claim before game.play(move) { old @draft == some(:tried(move, position.preview(move))) }
-  claim before game.play(_) { old game.flight is none and position.mover() == :you }
+  claim before game.play(_) { old blower.flight is none and position.mover() == :you }
   claim game.play.calls.size <= 1
 
   if @delivery is none { return }

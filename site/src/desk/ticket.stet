@@ -1,11 +1,12 @@
 // Your order, beside the sandwich as it is and as your move would leave it.
+import ../blower
 import ../game
 import ../rules/position { last_lap, laps_per_floor }
 import ../rules/sandwich { Stack, crumbs_for }
 import ../scene/fillings { StackPicture }
 import ../workbench
 
-live coming = if game.flight is some(flight) { flight.lap.delivery() } else { workbench.delivery }
+live coming = if blower.flight is some(flight) { flight.lap.delivery() } else { workbench.delivery }
 
 fn appraisal() -> Text {
   if workbench.draft is not none and @coming is none { return "That move can't be sent." }

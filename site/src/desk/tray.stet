@@ -1,5 +1,6 @@
 // The tiles to choose from, and the button that works the blower.
 import icons { Icon }
+import ../blower
 import ../game
 import ../rules/tiles { Kind }
 import ../scene/tubes { TilePicture }
@@ -13,7 +14,7 @@ live purpose = match workbench.tool {
 }
 
 fn status() -> Text {
-  if game.flight is some(flight) {
+  if blower.flight is some(flight) {
     who = if game.position.mover() == :you { "You" } else { "The basement" }
     verb = if game.position.is_rotation(flight.move) { "rotated" } else { "laid" }
     what = "the {name_of(flight.move.tile)} in room {flight.move.room.number()}"
@@ -83,8 +84,8 @@ view Levers() {
       class="icon skip"
       aria-label="Skip the lap"
       data-tip="Skip the lap"
-      disabled={game.flight is none}
-      on.click={game.land()}
+      disabled={blower.flight is none}
+      on.click={blower.land()}
     >
       <Icon name={icons.fast_forward}/>
     </button>

@@ -1,5 +1,6 @@
 // A button over each office.
 import ../desk/drafts { describe_tile }
+import ../blower
 import ../game
 import ../rules/grid { Room, inlet, offices }
 import ../workbench
@@ -12,7 +13,7 @@ pub view Rooms() {
 
 view RoomButton(room: Room) {
   is_drafted = workbench.room == room
-  warm_room = if game.flight is some(flight) { flight.move.room } else { game.position.warm_room }
+  warm_room = if blower.flight is some(flight) { flight.move.room } else { game.position.warm_room }
 
   <button
     id="room-{room.number()}"

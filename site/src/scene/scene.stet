@@ -1,4 +1,5 @@
 // The whole picture, from back to front.
+import ../blower
 import ../game
 import ../rules/grid { floor_count }
 import ../rules/lap { Mishap, blow }
@@ -16,7 +17,7 @@ live board = if workbench.draft is some(:tried(move, _)) {
 }
 
 // With no move to show, the strands follow the tubes as they are.
-live lap = match (game.flight, workbench.draft) {
+live lap = match (blower.flight, workbench.draft) {
   (some(flight), _) => flight.lap
   (_, some(:tried(_, preview))) => preview
   else => blow(game.board, game.position.sandwich)
@@ -50,7 +51,7 @@ pub view Scene() {
       }
 
       <Lunch/>
-      <Blower is_blowing={game.flight is not none}/>
+      <Blower is_blowing={blower.flight is not none}/>
     </svg>
     <Rooms/>
   </div>
@@ -58,8 +59,8 @@ pub view Scene() {
 
 // This is a view of its own, since it's all that has to be drawn again in each frame.
 view Lunch() {
-  layers = if game.flight is not none {
-    @shown_trails.map(trail => trail.at(game.flight_time))
+  layers = if blower.flight is not none {
+    @shown_trails.map(trail => trail.at(blower.flight_time))
   } else {
     at_rest(game.position.sandwich, game.last_stop)
   }
