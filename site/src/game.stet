@@ -3,7 +3,7 @@ import json
 import storage
 import ./basement/opponent { manner_in, reply }
 import ./blower { Flight }
-import ./rules/diary { Diary, calls_in, take_backs_in }
+import ./rules/diary { Diary, Spent, spent_in }
 import ./rules/night { Night }
 import ./rules/position { Move }
 import ./scene/track { Point }
@@ -26,12 +26,11 @@ pub live is_basement_thinking = blower.flight is none and @verdict is none and n
 pub live last_stop = last_stop_in(@latest)
 
 // Calls and take-backs are kept in the save alone, so no tab has a count that could fall behind.
-live calls = calls_in(@diary.value, @night)
-pub live calls_left = @calls.left(@night)
-pub live can_ring = @is_your_turn and @calls.can_ring(@night)
-pub live has_rung = @is_your_turn and @calls.has_rung(@night)
-live take_backs = take_backs_in(@diary.value, @night)
-pub live can_take_back = @is_your_turn and @take_backs.can_take_back(@night)
+live spent = spent_in(@diary.value, @night)
+pub live calls_left = @spent.calls.left(@night)
+pub live can_ring = @is_your_turn and @spent.calls.can_ring(@night)
+pub live has_rung = @is_your_turn and @spent.calls.has_rung(@night)
+pub live can_take_back = @is_your_turn and @spent.take_backs.can_take_back(@night)
 
 // A winning sandwich goes no further than its desk.
 fn last_stop_in(tonight: Night) -> Point {
@@ -79,9 +78,9 @@ pub fn ring() {
   @diary.read_again()
   if not @can_ring { return }
 
-  var spent = copy @calls
-  spent.ring(@latest)
-  @diary.set(Diary.of_night(@latest, calls: spent, take_backs: @take_backs))
+  var total = copy @spent
+  total.calls.ring(@latest)
+  @diary.set(Diary.of_night(@latest, total))
 }
 
 // Returns the move that was taken back, if one was.
@@ -90,10 +89,10 @@ pub fn take_back() -> Move? {
   @diary.read_again()
   if not @can_take_back { return none }
 
-  var spent = copy @take_backs, rung = copy @calls
-  move = try spent.take_back(edit @latest)
-  rung.undo_after(@latest)
-  @diary.set(Diary.of_night(@latest, calls: rung, take_backs: spent))
+  var total = copy @spent
+  move = try total.take_backs.take_back(edit @latest)
+  total.calls.undo_after(@latest)
+  @diary.set(Diary.of_night(@latest, total))
   move
 }
 
@@ -119,22 +118,16 @@ fn save() {
   // A call that this tab hasn't heard of is only in storage, and one that couldn't be saved is only
   // here. Asking the slot to look would also catch up, in the middle of a move.
   stored = json.try_decode<Diary>(Storage.get(:local, "night") else "")
-  taken_back = take_backs_in(@diary.value, @latest)
+  (here, there) = (spent_in(@diary.value, @latest), spent_in(stored, @latest))
 
   // Saving over a take-back that this tab has missed would bring that move back.
-  if take_backs_in(stored, @latest).rounds.size > taken_back.rounds.size {
+  if there.take_backs.rounds.size > here.take_backs.rounds.size {
     @is_behind = true
     return
   }
 
-  (here, there) = (calls_in(@diary.value, @latest), calls_in(stored, @latest))
-  @diary.set(
-    Diary.of_night(
-      @latest,
-      calls: if there.made.size > here.made.size { there } else { here },
-      take_backs: taken_back,
-    )
-  )
+  calls = if there.calls.made.size > here.calls.made.size { there.calls } else { here.calls }
+  @diary.set(Diary.of_night(@latest, Spent { ..here, calls }))
 }
 
 // A tab that fell behind would save an old night over the one that another tab is playing.

@@ -46,13 +46,13 @@ test "a save that's damaged, or breaks the rules, gives way to a new night" {
 }
 
 test "so does a save with three calls in a round, or two take-backs" {
-  spent = each(
+  too_much = each(
     `"calls":{"made":[{"round_number":2,"laps":0},{"round_number":2,"laps":2},`
       + `{"round_number":2,"laps":4}]}`,
     `"take_backs":{"rounds":[1,1]}`,
   )
 
-  tab = open_game(save: `{"seed":1,"earlier_winners":["you"],` + spent + `}`)
+  tab = open_game(save: `{"seed":1,"earlier_winners":["you"],` + too_much + `}`)
   expect tab.is_visible("Play for it") and text_of(tab, ".spike .stamp") == "Round 1"
   expect calls_left(tab) == "2 calls left" and tab.count(css(".won")) == 0
 }

@@ -2,7 +2,7 @@
 import json
 import test_tabs { BrowserTab, becomes_true, css, open_blank_tab, open_tab, wait }
 import ./basement/opponent { Manner, manner_in, reply }
-import ./rules/diary { Diary }
+import ./rules/diary { Diary, nothing_spent }
 import ./rules/helpers as rules { move }
 import ./rules/night { Night }
 import ./rules/position { Move }
@@ -39,7 +39,7 @@ pub const save_before_the_porter = `{` + old_fields + `}`
 pub const save_before_take_backs = `{` + old_fields + `,"calls":{"made":[]}}`
 
 pub fn open_night(night: Night) -> BrowserTab {
-  open_game(save: json.encode(Diary.of_night(night)))
+  open_game(save: json.encode(Diary.of_night(night, nothing_spent)))
 }
 
 pub fn open_third_round(seed: u32) -> BrowserTab {

@@ -3,7 +3,7 @@ import test_tabs { BoundingBox, BrowserTab, becomes_true, css, wait }
 import ../helpers {
   draft, exchange, in_scene, open_game, play_moves, saved_diary, second_tab, text_of,
 }
-import ../rules/diary { Diary }
+import ../rules/diary { Diary, nothing_spent }
 import ../rules/helpers as rules { greedy_move }
 import ../rules/night { Night }
 
@@ -96,7 +96,7 @@ test "the third round won ends the night, and another night can be started" {
   )
 
   tab = open_game()
-  tab.store(:local, "night", json.encode(Diary.of_night(night_taken_by(champion))))
+  tab.store(:local, "night", json.encode(Diary.of_night(night_taken_by(champion), nothing_spent)))
   tab.reload()
   wait(1s)
   expect text_of(tab, "dialog h2") == title and points(tab) == score

@@ -16,27 +16,26 @@ pub data Diary {
 
 pub Diary is Json
 
-pub fn Diary.of_night(
-  night: Night,
-  calls: Calls = Calls(),
-  take_backs: TakeBacks = TakeBacks(),
-) -> Diary {
+// What you've used up in one night. It's saved beside the Night, and is no part of it.
+pub data Spent { calls: Calls, take_backs: TakeBacks }
+
+pub const nothing_spent = Spent { calls: Calls(), take_backs: TakeBacks() }
+
+pub fn Diary.of_night(night: Night, spent: Spent) -> Diary {
   Diary {
     seed: night.seed,
     earlier_winners: night.earlier_winners,
     moves: night.round.moves(),
-    calls,
-    take_backs,
+    calls: spent.calls,
+    take_backs: spent.take_backs,
   }
 }
 
-// The calls that this save has for the night. It has none if it's another night's.
-pub fn calls_in(saved: Diary?, night: Night) -> Calls {
-  if saved is some(diary) and diary.seed == night.seed { diary.calls } else { Calls() }
-}
+fn Diary.spent(self) -> Spent { Spent { calls: @calls, take_backs: @take_backs } }
 
-pub fn take_backs_in(saved: Diary?, night: Night) -> TakeBacks {
-  if saved is some(diary) and diary.seed == night.seed { diary.take_backs } else { TakeBacks() }
+// What this save says that you've spent in the night. That's nothing if it's another night's.
+pub fn spent_in(saved: Diary?, night: Night) -> Spent {
+  if saved is some(diary) and diary.seed == night.seed { diary.spent() } else { nothing_spent }
 }
 
 // It's none if no night could have gone this way.
@@ -64,6 +63,5 @@ pub proof fn replay_ignores_the_take_backs(diary: Diary, others: TakeBacks) {
 pub fn Diary.is_only_the_reply_to(self, night: Night) -> Bool {
   night.round.position.mover() == :basement
     and not @moves.is_empty()
-    and Diary { ..self, moves: @moves[..@moves.size - 1] }
-      == Diary.of_night(night, calls: @calls, take_backs: @take_backs)
+    and Diary { ..self, moves: @moves[..@moves.size - 1] } == Diary.of_night(night, @spent())
 }

@@ -12,6 +12,6 @@ test "all night, a save brings back exactly the night that was saved" {
       night.start_next_round()
     }
 
-    expect json.decode<Diary>(json.encode(Diary.of_night(night))).replay() == night
+    expect json.decode<Diary>(json.encode(Diary.of_night(night, nothing_spent))).replay() == night
   }
 }
