@@ -12,6 +12,7 @@ import ./game
 import ./keys
 import ./rules/night { Night }
 import ./rules/round { Round }
+import ./save
 import ./scene/scene { Scene }
 import ./sound
 import ./speaker { Speaker, WebAudio }
@@ -52,7 +53,7 @@ view Page() {
       <div class="notes-place"><Notes/></div>
     </div>
     if game.verdict is some(verdict) and not outcome.is_dismissed { <Outcome verdict={verdict}/> }
-    if game.is_first_visit { <Invitation on.close={game.accept_invitation()}/> }
+    if save.is_first_visit { <Invitation on.close={save.end_first_visit()}/> }
     <Tooltips/>
   </main>
 }
