@@ -64,9 +64,6 @@ pub fn Hunch.chance_that(self, is_true_of: fn(Stack) -> Bool) -> F64 {
 
 pub fn Hunch.chance_of(self, order: Stack) -> F64 { @chance_that(other => other == order) }
 
-// The order that's likelier than not, if there is one.
-pub fn Hunch.favorite(self) -> Stack? { menu.first_where(order => @chance_of(order) > 0.5) }
-
 pub fn percent(chance: F64) -> Int { (chance * 100.0).round().to_int_clamped(0, 100) }
 
 // A chance as it's shown. "<1%" is half a percent and ">99%" is 99 and a half, so that figures

@@ -4,6 +4,7 @@ import ../rules/position { Choice, Move, Position }
 import ../rules/round { Round, Turn }
 import ../rules/sandwich { Stack, crumbs_for, menu }
 import ./deduction { Hunch, deduce }
+import ./slips { named_order }
 
 // What it would pay, in crumbs, to keep you from a certain lunch.
 const spite = 6.0
@@ -47,7 +48,7 @@ pub fn reply(round: Round, manner: Manner) -> Move {
 
   // From round 2, it makes the order that its slip has just named only if that's its own, or if
   // it has no choice.
-  spec named = deduce(round.turns_by(:you)).favorite()
+  spec named = named_order(deduce(round.turns_by(:you)))
   claim if manner.blocks() and named is some(it) and position.after(result)?.sandwich == it {
     wins or has_no_choice(position, it, round.basement_order, manner)
   }
@@ -78,7 +79,7 @@ fn choose(position: Position, order: Stack, your_turns: [Turn], manner: Manner) 
     manner.is_polite_at(position) or not position.can_make(order)
   }
 
-  spec named = deduce(your_turns).favorite()
+  spec named = named_order(deduce(your_turns))
   claim if manner.blocks() and named is some(it) and position.after(result)?.sandwich == it {
     it == order or has_no_choice(position, it, order, manner)
   }
@@ -96,7 +97,7 @@ fn choose(position: Position, order: Stack, your_turns: [Turn], manner: Manner) 
   // So the panic below can't happen while a round is on.
   prove if position.laps < 12 { not choices.is_empty() }
   best = weigh(choices, position, order, hunch, manner) else panic("there's always a legal move")
-  if not manner.blocks() or hunch.favorite() != best.made { return best.move }
+  if not manner.blocks() or named_order(hunch) != best.made { return best.move }
 
   // Its slip has just named that sandwich, so it thinks again. Leaving those moves out from the
   // start would change its shortlist, and so replies that were never at fault.

@@ -77,7 +77,7 @@ test "in round 1 it may still make the order that it has named" {
     move(402, :twist(:level)), move(404, :fork(:up)), move(304, :junction(:down)),
   ])
   chosen = reply(round, manner_in(1))
-  named = deduce(round.turns_by(:you)).favorite() else panic("it names an order")
+  named = named_order(deduce(round.turns_by(:you))) else panic("it names an order")
   expect chosen == move(202, :fork(:left)) and round.position.after(chosen)?.sandwich == named
 }
 
@@ -85,7 +85,7 @@ test "naming an order doesn't change a reply that wouldn't have made it" {
   // A move that makes it is on the shortlist here, and the next in line would beat this reply.
   night = Night.after_rounds(163, [:you, :basement]) else panic("one all")
   round = round_after(night, [move(402, :in_tray(:upright)), move(403, :fork(:right))])
-  expect deduce(round.turns_by(:you)).favorite() is not none
+  expect named_order(deduce(round.turns_by(:you))) is not none
   expect reply(round, manner_in(3)) == move(105, :hairpin(:level))
 }
 

@@ -4,19 +4,27 @@ import ../rules/sandwich { Filling, Stack, describe, menu }
 import ../rules/tiles { Kind }
 import ./deduction { Figure, Hunch, deduce, percent }
 
-// `certainty` is the chance that the basement gives to what the slip says of your order.
-pub data Deduction { remark: Text, guess: Text, certainty: Text }
+// `certainty` is the chance that the basement gives to its guess.
+pub data Deduction { remark: Text, guess: Guess, certainty: Text }
 
-data Guess { filling: Filling, level: Int }
+// What a slip says of your order.
+pub type Guess = whole_order(Stack) | likely(Layer) | long_shot(Layer)
+
+pub data Layer { filling: Filling, level: Int }
 
 // Of two guesses that are as likely, the earlier is sent, so the top and the bottom come first.
-const guesses: List<Guess> =
-  [3, 0, 2, 1].flat_map(level => Filling.all.map(filling => Guess { filling, level }))
+const layers: List<Layer> =
+  [3, 0, 2, 1].flat_map(level => Filling.all.map(filling => Layer { filling, level }))
+
+// The order that a slip names outright, which is one that's likelier than not.
+pub fn named_order(hunch: Hunch) -> Stack? {
+  menu.first_where(order => hunch.chance_of(order) > 0.5)
+}
 
 pub fn deductions(round: Round, round_number: Int) -> List<Deduction> {
-  // `reply` keeps clear of this same favorite, and so of the order that the newest slip names.
+  // The newest slip names the very order that `reply` keeps clear of.
   claim if result.last() is some(newest) {
-    tells_favorite(newest.guess, deduce(round.turns_by(:you)))
+    newest.guess.order() == named_order(deduce(round.turns_by(:you)))
   }
 
   deductions_from(round.turns_by(:you), round_number: round_number)
@@ -27,12 +35,12 @@ pub proof fn deductions_ignore_your_order(round: Round, number: Int, other_order
 }
 
 fn deductions_from(your_turns: [Turn], round_number: Int = 1) -> List<Deduction> {
-  claim if result.last() is some(newest) { tells_favorite(newest.guess, deduce(your_turns)) }
+  claim if result.last() is some(newest) { newest.guess.order() == named_order(deduce(your_turns)) }
 
-  var sent = List<Deduction>(), standing = List<Guess>()
+  var sent = List<Deduction>(), standing = List<Layer>()
   for index, turn in your_turns {
     invariant if sent.last() is some(newest) {
-      tells_favorite(newest.guess, deduce(your_turns[..index]))
+      newest.guess.order() == named_order(deduce(your_turns[..index]))
     }
 
     hunch = deduce(your_turns[..index + 1])
@@ -52,49 +60,61 @@ fn deductions_from(your_turns: [Turn], round_number: Int = 1) -> List<Deduction>
   sent
 }
 
-// Whether it names the hunch's favorite, or names no whole order if there isn't one.
-spec fn tells_favorite(guess: Str, hunch: Hunch) -> Bool {
-  order = hunch.favorite() else return not guess.starts_with("It's")
-  guess == "It's {describe(order)}, isn't it."
-}
-
 // Takes back each earlier guess that a rival has overtaken.
-fn retract(edit standing: List<Guess>, hunch: Hunch) -> List<Guess> {
-  mistakes = standing.filter(guess => {
-    guesses.any(rival => rival.overlaps(guess) and rival.certainty(hunch) > guess.certainty(hunch))
+fn retract(edit standing: List<Layer>, hunch: Hunch) -> List<Layer> {
+  mistakes = standing.filter(layer => {
+    layers.any(rival => rival.overlaps(layer) and rival.certainty(hunch) > layer.certainty(hunch))
   })
 
-  standing.retain(guess => not mistakes.has(guess))
+  standing.retain(layer => not mistakes.has(layer))
   mistakes
 }
 
-// Names the whole order once that's likelier than not, and until then one more layer of it.
-fn venture(edit standing: List<Guess>, mistakes: [Guess], hunch: Hunch) -> (Text, Figure) {
-  claim tells_favorite(result.0, hunch)
+// Names the whole order if it can, and otherwise one more layer of it.
+fn venture(edit standing: List<Layer>, mistakes: [Layer], hunch: Hunch) -> (Guess, Figure) {
+  claim result.0.order() == named_order(hunch)
 
-  if hunch.favorite() is some(order) {
-    return ("It's {describe(order)}, isn't it.", hunch.figure_that(other => other == order))
+  if named_order(hunch) is some(order) {
+    return (:whole_order(order), hunch.figure_that(other => other == order))
   }
 
   // When there's nothing new to guess, it repeats the one that it's surest of.
   fresh =
-    guesses.filter(it => not mistakes.has(it) and not standing.any(earlier => earlier.overlaps(it)))
+    layers.filter(it => not mistakes.has(it) and not standing.any(earlier => earlier.overlaps(it)))
   candidates = if fresh.is_empty() { copy standing } else { fresh }
-  guess = candidates.max_by(it => it.certainty(hunch)) else panic("there's always a guess")
-  if not standing.has(guess) { standing.push(guess) }
+  layer = candidates.max_by(it => it.certainty(hunch)) else panic("there's always a guess")
+  if not standing.has(layer) { standing.push(layer) }
 
-  figure = hunch.figure_that(order => guess.fits(order))
-  if guess.certainty(hunch) < 33 { return ("Might you want {guess.words()}?", figure) }
-  ("You want {guess.words()}, don't you.", figure)
+  guess: Guess = if layer.certainty(hunch) < 33 { :long_shot(layer) } else { :likely(layer) }
+  (guess, hunch.figure_that(order => layer.fits(order)))
 }
 
-fn Guess.overlaps(self, other: Guess) -> Bool { @filling == other.filling or @level == other.level }
+fn Guess.order(self) -> Stack? {
+  if self is :whole_order(order) { order } else { none }
+}
 
-fn Guess.fits(self, order: Stack) -> Bool { order[@level] == @filling }
+pub fn Guess.sentence(self) -> Text {
+  // A slip spells out the order that it names, and no other guess reads like one.
+  claim if @order() is some(order) {
+    result == "It's {describe(order)}, isn't it."
+  } else {
+    not result.starts_with("It's")
+  }
 
-fn Guess.certainty(self, hunch: Hunch) -> Int { percent(hunch.chance_that(order => @fits(order))) }
+  match self {
+    :whole_order(order) => "It's {describe(order)}, isn't it."
+    :likely(layer) => "You want {layer.words()}, don't you."
+    :long_shot(layer) => "Might you want {layer.words()}?"
+  }
+}
 
-fn Guess.words(self) -> Text {
+fn Layer.overlaps(self, other: Layer) -> Bool { @filling == other.filling or @level == other.level }
+
+fn Layer.fits(self, order: Stack) -> Bool { order[@level] == @filling }
+
+fn Layer.certainty(self, hunch: Hunch) -> Int { percent(hunch.chance_that(order => @fits(order))) }
+
+fn Layer.words(self) -> Text {
   places = ["at the bottom", "second from the bottom", "second from the top", "on top"]
   "the {@filling.name} {places[@level]}"
 }

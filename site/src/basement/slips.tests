@@ -10,13 +10,15 @@ fn turn(made: Str) -> Turn {
 test "the first slip names the top of what you made" {
   // Of the other 23 orders, 6 share two layers with it, 8 one and 9 none, which weighs 87 in all.
   // Those with the pickle on top are 3 of the 6 and 2 of the 8, which weighs 33.
-  expect deductions_from([turn("pickle on tomato on cheese on toast")]) == [
+  slips = deductions_from([turn("pickle on tomato on cheese on toast")])
+  expect slips == [
     Deduction {
       remark: "A fork. You pick at things. It's in your file.",
-      guess: "You want the pickle on top, don't you.",
+      guess: :likely(Layer { filling: :pickle, level: 3 }),
       certainty: "38%",
     },
   ]
+  expect slips[0].guess.sentence() == "You want the pickle on top, don't you."
 }
 
 test "near misses all round one order give it away, but never for certain" {
@@ -28,7 +30,7 @@ test "near misses all round one order give it away, but never for certain" {
   ]
 
   slips = deductions_from(misses + misses + misses)
-  expect slips[3].guess == "It's pickle on tomato on cheese on toast, isn't it."
+  expect slips[3].guess.sentence() == "It's pickle on tomato on cheese on toast, isn't it."
   expect slips[11].certainty == ">99%"
 }
 
@@ -43,7 +45,8 @@ test "a bluff makes it take a guess back" {
 
   // Cheese is as likely as pickle after two turns, but it doesn't name a second top while one
   // stands.
-  expect slips[0].guess.contains("on top") and not slips[1].guess.contains("on top")
+  expect slips[0].guess.sentence().contains("on top")
+    and not slips[1].guess.sentence().contains("on top")
 }
 
 test "a slip doesn't take a guess back and then make it again" {
@@ -58,17 +61,17 @@ test "a slip doesn't take a guess back and then make it again" {
 
   slip = deductions(night.round, 2)[4]
   expect slip.remark == "We said the tomato at the bottom. Kindly shred that."
-  expect not slip.guess.contains("the tomato at the bottom")
+  expect not slip.guess.sentence().contains("the tomato at the bottom")
 }
 
 test "whatever you make, the slips never contradict themselves" (made: [u8; 6]) {
-  var said = List<Guess>()
+  var said = List<Layer>()
   for slip in deductions_from(made.map(index => turn(describe(menu[index % menu.size])))) {
-    shredded = guesses.filter(it => slip.remark.contains(it.words()))
+    shredded = layers.filter(it => slip.remark.contains(it.words()))
     expect shredded.all(it => said.has(it))
     said.retain(it => not shredded.has(it))
 
-    guess = guesses.first_where(it => slip.guess.contains(it.words())) else continue
+    guess = layers.first_where(it => slip.guess.sentence().contains(it.words())) else continue
     expect not shredded.has(guess)
     expect said.all(it => (it.filling == guess.filling) == (it.level == guess.level))
     said.push(guess)

@@ -31,7 +31,7 @@ fn slips_for(night: Night) -> List<Slip> {
       slips.push(Slip {
         heading: "{deduction.certainty} sure",
         words: deduction.remark,
-        guess: deduction.guess,
+        guess: deduction.guess.sentence(),
       })
     }
   }
