@@ -11,12 +11,13 @@ const spite = 6.0
 
 // It won't take a round in its first `polite_turns`, having waited so long for a game. It looks at
 // your replies to the moves on its shortlist.
-pub data Manner { polite_turns: Int, shortlist: Size } where shortlist >= 1
+pub data Manner { polite_turns: Int, shortlist: Size, avoids_named_order: Bool }
+  where shortlist >= 1
 
 pub table manner_in(round_number: Int) -> Manner {
-  1    => Manner { polite_turns: 2, shortlist: 1 }
-  2    => Manner { polite_turns: 2, shortlist: 3 }
-  else => Manner { polite_turns: 1, shortlist: 5 }
+  1    => Manner { polite_turns: 2, shortlist: 1, avoids_named_order: false }
+  2    => Manner { polite_turns: 2, shortlist: 3, avoids_named_order: true }
+  else => Manner { polite_turns: 1, shortlist: 5, avoids_named_order: true }
 }
 
 // It doesn't go for the win on its first move, or on its second in rounds 1 and 2.
@@ -25,9 +26,10 @@ claim every number in 1..=5 {
 }
 
 // From round 2, it has more than one move to weigh against your chances.
-claim every number in 1..=5 { manner_in(number).blocks() == (number >= 2) }
+claim every number in 1..=5 { (manner_in(number).shortlist > 1) == (number >= 2) }
 
-fn Manner.blocks(self) -> Bool { @shortlist > 1 }
+// From round 2, it keeps clear of the order that its newest slip names.
+claim every number in 1..=5 { manner_in(number).avoids_named_order == (number >= 2) }
 
 pub fn Manner.is_polite_at(self, position: Position) -> Bool { position.laps / 2 < @polite_turns }
 
@@ -49,7 +51,9 @@ pub fn reply(round: Round, manner: Manner) -> Move {
   // From round 2, it makes the order that its slip has just named only if that's its own, or if
   // it has no choice.
   spec named = named_order(deduce(round.turns_by(:you)))
-  claim if manner.blocks() and named is some(it) and position.after(result)?.sandwich == it {
+  claim if manner.avoids_named_order
+      and named is some(it)
+      and position.after(result)?.sandwich == it {
     wins or has_no_choice(position, it, round.basement_order, manner)
   }
 
@@ -80,46 +84,68 @@ fn choose(position: Position, order: Stack, your_turns: [Turn], manner: Manner) 
   }
 
   spec named = named_order(deduce(your_turns))
-  claim if manner.blocks() and named is some(it) and position.after(result)?.sandwich == it {
+  claim if manner.avoids_named_order
+      and named is some(it)
+      and position.after(result)?.sandwich == it {
     it == order or has_no_choice(position, it, order, manner)
   }
 
-  var choices = shuffled_choices(position, order)
-  is_polite = manner.is_polite_at(position)
-  if choices.first_where(choice => choice.made == order) is some(winner) {
-    if not is_polite or choices.all(choice => choice.made == order) { return winner.move }
-  }
+  choices = shuffled_choices(position, order)
+  if win_to_take(choices, position, order, manner) is some(win) { return win.move }
 
-  choices.retain(choice => choice.made != order)
-  choices.sort_by(choice => -crumbs_for(choice.made, order, position.seen))
-  hunch = deduce(your_turns)
+  outlook = Outlook { position, order, hunch: deduce(your_turns), manner }
+  avoided = if manner.avoids_named_order { named_order(outlook.hunch) } else { none }
+  ranked = outlook.rank(choices)
 
-  // So the panic below can't happen while a round is on.
-  prove if position.laps < 12 { not choices.is_empty() }
-  best = weigh(choices, position, order, hunch, manner) else panic("there's always a legal move")
-  if not manner.blocks() or named_order(hunch) != best.made { return best.move }
-
-  // Its slip has just named that sandwich, so it thinks again. Leaving those moves out from the
-  // start would change its shortlist, and so replies that were never at fault.
-  others = choices.filter(choice => choice.made != best.made)
-  second = weigh(others, position, order, hunch, manner) else return best.move
-  prove choices.has(second) and second.made != best.made
-  second.move
+  // So `best_avoiding` can't panic while a round is on.
+  prove if position.laps < 12 { not ranked.is_empty() }
+  outlook.best_avoiding(avoided, ranked).move
 }
 
-// The best of the choices that come first, by its own crumbs and your chances.
-fn weigh(
-  choices: [Choice],
-  position: Position,
-  order: Stack,
-  hunch: Hunch,
-  manner: Manner,
-) -> Choice? {
-  claim if result is some(best) { choices.has(best) } else { choices.is_empty() }
+// While it's polite, it passes up a win unless it has no other move.
+fn win_to_take(choices: [Choice], position: Position, order: Stack, manner: Manner) -> Choice? {
+  if manner.is_polite_at(position) and choices.any(it => it.made != order) { return none }
+  choices.first_where(choice => choice.made == order)
+}
 
-  choices[..min(manner.shortlist, choices.size)].max_by(choice => {
-    F64(crumbs_for(choice.made, order, position.seen)) - spite * risk(position, choice, hunch)
-  })
+// What it goes by when it isn't taking a win. `order` is its own, and `hunch` is about yours.
+data Outlook { position: Position, order: Stack, hunch: Hunch, manner: Manner }
+
+// The choices that don't win, with those that earn it the most crumbs first.
+fn Outlook.rank(self, choices: [Choice]) -> List<Choice> {
+  claim every choice in result { choices.has(choice) and choice.made != @order }
+  claim every choice in choices { choice.made == @order or result.has(choice) }
+
+  choices.filter(choice => choice.made != @order).sorted_by(choice => -@crumbs(choice))
+}
+
+// The best choice that doesn't make the avoided sandwich, unless they all do.
+fn Outlook.best_avoiding(self, avoided: Stack?, ranked: [Choice]) -> Choice {
+  claim ranked.has(result)
+  claim if result.made == avoided { ranked.all(choice => choice.made == avoided) }
+
+  // It weighs them all first. Leaving those moves out from the start would let others onto its
+  // shortlist, and so change replies that were never at fault.
+  best = @best_of(ranked) else panic("there's always a legal move")
+  if best.made != avoided { return best }
+  @best_of(ranked.filter(choice => choice.made != avoided)) else best
+}
+
+// The best on its shortlist, by its own crumbs and your chances.
+fn Outlook.best_of(self, ranked: [Choice]) -> Choice? {
+  claim if result is some(best) { ranked.has(best) } else { ranked.is_empty() }
+
+  shortlist = ranked[..min(@manner.shortlist, ranked.size)]
+  shortlist.max_by(choice => F64(@crumbs(choice)) - spite * @your_chance(choice))
+}
+
+fn Outlook.crumbs(self, choice: Choice) -> Int { crumbs_for(choice.made, @order, @position.seen) }
+
+// The chance that this choice serves your order, or leaves you a move that does.
+fn Outlook.your_chance(self, choice: Choice) -> F64 {
+  next = @position.after(choice.move) else panic("a choice is legal")
+  replies = next.within_reach()
+  @hunch.chance_that(order => order == choice.made or replies.has(order))
 }
 
 fn shuffled_choices(position: Position, order: Stack) -> List<Choice> {
@@ -138,11 +164,4 @@ fn shuffled_choices(position: Position, order: Stack) -> List<Choice> {
   var whim = random.stream(menu.find(order) else 0, position.laps)
   whim.shuffle(edit choices)
   choices
-}
-
-// The chance that this choice serves your order, or leaves you a move that does.
-fn risk(position: Position, choice: Choice, hunch: Hunch) -> F64 {
-  next = position.after(choice.move) else panic("a choice is legal")
-  replies = next.within_reach()
-  hunch.chance_that(order => order == choice.made or replies.has(order))
 }

@@ -15,7 +15,7 @@ test "it takes a win, unless it's still being polite" {
   _ = round.play(move(401, :twist(:level)))
 
   polite_turns = each(0, 1)
-  expect round.play(reply(round, Manner { polite_turns, shortlist: 3 })) is not none
+  expect round.play(reply(round, Manner { ..manner_in(2), polite_turns })) is not none
   expect (round.verdict() == some(:served(:basement))) == (polite_turns == 0)
 }
 
@@ -39,18 +39,18 @@ test "it plays whole rounds legally, and gets wise to a greedy player" {
 
 test "with a longer shortlist, it leaves you fewer chances" {
   set_time_limit(120s)
-  var risks = [0.0, 0.0]
+  var your_chances = [0.0, 0.0]
   for seed in 0..8 {
     var round = Night(u32(seed)).round
     expect round.play(greedy_move(round)) is not none
-    for index, shortlist in [1, 5] {
-      chosen = reply(round, Manner { polite_turns: 1, shortlist })
+    for index, (shortlist, avoids_named_order) in [(1, false), (5, true)] {
+      chosen = reply(round, Manner { polite_turns: 1, shortlist, avoids_named_order })
       left = (round.position.after(chosen) else panic("an illegal move")).within_reach()
-      risks[index] += deduce(round.turns).chance_that(order => left.has(order))
+      your_chances[index] += deduce(round.turns).chance_that(order => left.has(order))
     }
   }
 
-  expect risks[1] < risks[0]
+  expect your_chances[1] < your_chances[0]
 }
 
 test "it still answers where a tile off the route would jam the lap" {
