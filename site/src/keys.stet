@@ -7,16 +7,16 @@ import ./game
 import ./rules/grid { Heading, Room, inlet, offices }
 import ./workbench
 
-pub type Request = pick(Tool) | step(Heading) | rotate | send | erase | skip | ring | take_back
+pub type Request = select(Tool) | step(Heading) | rotate | send | erase | skip | ring | take_back
 
 pub const commands: List<Command<Request>> = [
-  Command { id: :pick(:lay(:hairpin)), label: "Hairpin", keys: "1" },
-  Command { id: :pick(:lay(:fork)), label: "Fork", keys: "2" },
-  Command { id: :pick(:lay(:junction)), label: "Junction", keys: "3" },
-  Command { id: :pick(:lay(:bend)), label: "Bend", keys: "4" },
-  Command { id: :pick(:lay(:twist)), label: "Twist", keys: "5" },
-  Command { id: :pick(:lay(:in_tray)), label: "In-tray", keys: "6" },
-  Command { id: :pick(:wrench), label: "Wrench", keys: "7" },
+  Command { id: :select(:lay(:hairpin)), label: "Hairpin", keys: "1" },
+  Command { id: :select(:lay(:fork)), label: "Fork", keys: "2" },
+  Command { id: :select(:lay(:junction)), label: "Junction", keys: "3" },
+  Command { id: :select(:lay(:bend)), label: "Bend", keys: "4" },
+  Command { id: :select(:lay(:twist)), label: "Twist", keys: "5" },
+  Command { id: :select(:lay(:in_tray)), label: "In-tray", keys: "6" },
+  Command { id: :select(:wrench), label: "Wrench", keys: "7" },
   Command { id: :step(:up), label: "Room above", keys: "up" },
   Command { id: :step(:down), label: "Room below", keys: "down" },
   Command { id: :step(:left), label: "Room to the left", keys: "left" },
@@ -34,7 +34,7 @@ var listener = shortcuts.Listener()
 pub fn press(event: KeyEvent) {
   request = @listener.press(event, commands) else return
   match request {
-    :pick(tool) => workbench.pick(tool)
+    :select(tool) => workbench.select(tool)
     :step(heading) => step(heading)
     :rotate => workbench.rotate()
     :send => workbench.send()

@@ -12,15 +12,17 @@ var hovered: Room? = none
 // How often the penciled tile has been rotated. It's none until a room is pressed with this tool.
 var turns: Size? = none
 
-// The porter's move, until you change it. It keeps its position, since another tab may move on.
-data Suggestion { move: Move, position: Position }
+// A move that you've picked from the porter's list. It keeps its position, since another tab may
+// move on.
+data Pick { move: Move, position: Position }
 
-var suggestion: Suggestion? = none
+// It lasts until you change the penciled move.
+var last_pick: Pick? = none
 
-// What it was when you last sent a move, in case you take that back.
-var suggestion_when_sent: Suggestion? = none
+// What that was when you last sent a move, in case you take the move back.
+var pick_when_sent: Pick? = none
 
-pub live suggested = if @suggestion is some(it) and it.position == game.position {
+pub live picked = if @last_pick is some(it) and it.position == game.position {
   it.move
 } else {
   none
@@ -38,10 +40,10 @@ live shown_turns = if @room == @penciled { @turns else 0 } else { 0 }
 pub live draft = @room.map(it => draft_for(game.position, @tool, it, @shown_turns))
 pub live delivery = if @draft is some(:tried(_, lap)) { lap.delivery() } else { none }
 
-pub fn pick(chosen: Tool) {
+pub fn select(chosen: Tool) {
   @tool = chosen
   @turns = none
-  forget_a_changed_suggestion()
+  forget_a_changed_pick()
 }
 
 pub fn hover(over: Room?) { @hovered = over }
@@ -78,45 +80,54 @@ fn pencil(chosen: Room, quarter_turns: Size) {
   @penciled = chosen
   @turns = quarter_turns
   @hovered = none
-  forget_a_changed_suggestion()
+  forget_a_changed_pick()
 }
 
-// Selects the move's tool, and pencils it in.
-pub fn suggest(move: Move) {
-  // It leaves just the tool, room and turns that `turns_for` proves to draft this move.
-  spec position = old game.position
+// Pencils in one of the porter's moves, and marks it as picked.
+pub fn pick(move: Move) {
   claim if old game.is_your_turn {
-    @tool == tool_for(position, move)
-      and @penciled == move.room
-      and @hovered is none
-      and @turns == turns_for(position, move)
+    (@tool, @penciled, @turns) == drafting(old game.position, move) and @hovered is none
   }
 
   claim never uses game.play
 
-  now = copy game.position
-  pencil(move.room, turns_for(now, move))
-  @tool = tool_for(now, move)
-  @suggestion = Suggestion { move, position: now }
+  pencil_move(move)
+  @last_pick = Pick { move, position: game.position }
 }
 
+// The pick goes back with the move, and so lasts only if that's the move that was picked.
 pub fn take_back() {
   if not game.can_take_back { return }
-  suggest(game.take_back() else return)
-
-  // It only counts as the porter's move if it did when you sent it.
-  @suggestion = @suggestion_when_sent
-  forget_a_changed_suggestion()
+  move = game.take_back() else return
+  @last_pick = @pick_when_sent
+  pencil_move(move)
 }
 
-fn forget_a_changed_suggestion() {
-  move = copy @suggested else return
+// Selects the move's tool, and pencils it in.
+fn pencil_move(move: Move) {
+  claim if old game.is_your_turn {
+    (@tool, @penciled, @turns) == drafting(old game.position, move) and @hovered is none
+  }
+
+  claim never uses game.play
+
+  @tool = tool_for(game.position, move)
+  pencil(move.room, turns_for(game.position, move))
+}
+
+// The tool, room and turns that `turns_for` proves to draft this move.
+spec fn drafting(position: Position, move: Move) -> (Tool, Room?, Size?) {
+  (tool_for(position, move), move.room, turns_for(position, move))
+}
+
+fn forget_a_changed_pick() {
+  move = copy @picked else return
   in_pencil = @penciled.map(it => draft_for(game.position, @tool, it, @turns else 0))
-  if not (in_pencil is some(:tried(now, _)) and now == move) { @suggestion = none }
+  if not (in_pencil is some(:tried(now, _)) and now == move) { @last_pick = none }
 }
 
 pub fn erase() {
-  @suggestion = none
+  @last_pick = none
   @penciled = none
   @hovered = none
 }
@@ -130,7 +141,7 @@ pub fn send() {
 
   if @delivery is none { return }
   some(:tried(move, _)) = copy @draft else return
-  @suggestion_when_sent = @suggestion
+  @pick_when_sent = @last_pick
   erase()
   game.play(move)
 }

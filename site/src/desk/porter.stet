@@ -45,7 +45,7 @@ pub fn ring() {
   Window.focus("porter")
 }
 
-fn pick(entry: Entry) { workbench.suggest(entry.tip_after(workbench.suggested).move) }
+fn pick(entry: Entry) { workbench.pick(entry.tip_after(workbench.picked).move) }
 
 fn remark() -> Str {
   listed = @entries else return "Keep your hair on. I'm just trying the pipes."
@@ -88,7 +88,7 @@ pub view Porter() {
 
 view Tag(entry: Entry) {
   is_yours = entry.made == game.round.your_order
-  place = entry.place_of(workbench.suggested)
+  place = entry.place_of(workbench.picked)
 
   <button
     class="plain tag"

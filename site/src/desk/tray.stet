@@ -65,7 +65,7 @@ view ToolButton(tool: Tool, title: Str, children: view()) {
     class="plain tool"
     aria-label={title}
     aria-pressed={workbench.tool == tool}
-    on.click={workbench.pick(tool)}
+    on.click={workbench.select(tool)}
   >
     children()
     {title}
