@@ -52,7 +52,7 @@ view Page() {
       if game.has_rung { <div class="porter-place"><Porter/></div> }
       <div class="notes-place"><Notes/></div>
     </div>
-    if game.verdict is some(verdict) and not outcome.is_dismissed { <Outcome verdict={verdict}/> }
+    <Outcome/>
     if save.is_first_visit { <Invitation on.close={save.end_first_visit()}/> }
     <Tooltips/>
   </main>

@@ -9,18 +9,7 @@ i { width: 1.1rem; height: 1.1rem; background: var(--panel-edge) }
 .basement i { clip-path: polygon(50% 4%, 100% 96%, 0 96%) }
 .basement .won { background: var(--cheese) }
 
-/* It fades in where it stands. While it slid, it would take the cover along and clip it. */
-.outcome { width: min(27rem, 100% - 1.5rem); animation-name: appear }
-@keyframes appear { from { opacity: 0.4 } }
-
-/* This lies over "Skip the lap", so that a late click neither closes the dialog nor answers it. */
-.skip-cover {
-  position: fixed;
-  position-anchor: --skip;
-  inset: anchor(top) anchor(right) anchor(bottom) anchor(left);
-}
-
-.contents { display: grid; gap: 1rem }
+.outcome { width: min(27rem, 100% - 1.5rem) }
 h2 {
   margin: 0;
   font: bold 1.5rem / 1.2 var(--font-heading);

@@ -1,16 +1,12 @@
 // The score, and the end of a round, when both orders are shown.
-import widgets/dialog
 import ../basement/story
 import ../game
-import ../rules/night { Night, rounds_to_win }
+import ../rules/night { rounds_to_win }
 import ../rules/position { Player }
 import ../rules/round { Verdict }
 import ../scene/fillings { StackPicture }
+import ./late_click { GuardedDialog }
 import ./spike { Paper }
-
-// The night as it stood when you last closed a round's dialog.
-var dismissed: Night? = none
-pub live is_dismissed = @dismissed == game.night
 
 table title_of(player: Player) -> Str {
   :you      => "You"
@@ -42,7 +38,13 @@ pub view Score() {
   </div>
 }
 
-pub view Outcome(verdict: Verdict) {
+pub view Outcome() {
+  if game.verdict is some(verdict) and not late_click.is_dialog_dismissed {
+    <ClosingDialog verdict={verdict}/>
+  }
+}
+
+view ClosingDialog(verdict: Verdict) {
   var is_open = false
 
   task open_after_a_look {
@@ -54,24 +56,21 @@ pub view Outcome(verdict: Verdict) {
 
   champion = game.night.champion()
 
-  <dialog.Dialog class="outcome" aria-label="The round is over" on.close={@dismissed = game.night}>
-    <div class="contents">
-      <h2>{headline(verdict, champion)}</h2>
-      <div class="orders">
-        for player in Player.all { <Reveal player={player} verdict={verdict}/> }
-      </div>
-      <Paper heading="Re: lunch">
-        if champion is some(player) {
-          "{story.farewell(player)}"
-        } else {
-          "{story.on_verdict(verdict)}"
-        }
-      </Paper>
-      <Score/>
-      <Onward/>
-      <div class="skip-cover"></div>
+  <GuardedDialog class="outcome" aria-label="The round is over">
+    <h2>{headline(verdict, champion)}</h2>
+    <div class="orders">
+      for player in Player.all { <Reveal player={player} verdict={verdict}/> }
     </div>
-  </dialog.Dialog>
+    <Paper heading="Re: lunch">
+      if champion is some(player) {
+        "{story.farewell(player)}"
+      } else {
+        "{story.on_verdict(verdict)}"
+      }
+    </Paper>
+    <Score/>
+    <Onward/>
+  </GuardedDialog>
 }
 
 view Reveal(player: Player, verdict: Verdict) {

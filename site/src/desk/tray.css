@@ -34,8 +34,7 @@ p { margin: 0; font-size: 0.875rem; line-height: 1.35 }
 .report.refused { background: #5a1f26; color: #ffe0da }
 
 .levers { display: grid; grid-template-columns: auto 1fr auto; gap: 0.4rem }
-.levers button:not(.primary) { background: var(--panel-edge) }
-.skip { anchor-name: --skip }
+.levers .lever { background: var(--panel-edge) }
 
 @media (width < 720px) {
   .tools { grid-template-columns: repeat(7, minmax(0, 1fr)); gap: 0 }

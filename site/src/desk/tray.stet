@@ -6,6 +6,7 @@ import ../rules/tiles { Kind }
 import ../scene/tubes { TilePicture }
 import ../workbench
 import ./drafts { Tool, name_of }
+import ./late_click { SkipButton }
 import ./outcome { Onward }
 
 live purpose = match workbench.tool {
@@ -55,8 +56,7 @@ pub view Tray() {
       {status()}
     </p>
 
-    // The levers outlast the round, since a click may still be on its way to "Skip the lap".
-    if outcome.is_dismissed { <Onward/> } else { <Levers/> }
+    if late_click.is_dialog_dismissed { <Onward/> } else { <Levers/> }
   </section>
 }
 
@@ -74,20 +74,16 @@ view ToolButton(tool: Tool, title: Str, children: view()) {
 
 view Levers() {
   <div class="levers">
-    <button disabled={workbench.draft is not some(:tried(_, _))} on.click={workbench.rotate()}>
+    <button
+      class="lever"
+      disabled={workbench.draft is not some(:tried(_, _))}
+      on.click={workbench.rotate()}
+    >
       <Icon name={icons.rotate_cw}/>"Rotate"
     </button>
     <button class="primary" disabled={workbench.delivery is none} on.click={workbench.send()}>
       <Icon name={icons.wind}/>"Send it"
     </button>
-    <button
-      class="icon skip"
-      aria-label="Skip the lap"
-      data-tip="Skip the lap"
-      disabled={blower.flight is none}
-      on.click={blower.land()}
-    >
-      <Icon name={icons.fast_forward}/>
-    </button>
+    <SkipButton class="lever"/>
   </div>
 }
