@@ -62,6 +62,7 @@ pub view Spike() {
 
   newest = @received.last() else panic("a round opens with a greeting")
 
+  // spike.css sizes the frame by a hidden copy of these words.
   <div class="frame" data-newest="{newest.words} {newest.guess else ""}">
     <section
       id="spike"
