@@ -3,6 +3,7 @@ import widgets/shortcuts { Command }
 import ./desk/drafts { Tool }
 import ./desk/porter
 import ./blower
+import ./focus { focused_id }
 import ./game
 import ./rules/grid { Heading, Room, inlet, offices }
 import ./workbench
@@ -59,8 +60,8 @@ fn step(heading: Heading) {
 }
 
 fn focused_room() -> Room? {
-  buttons = Window.find(".rooms button", "id")
-  offices.first_where(room => buttons.has((id_of(room), true)))
+  id = try focused_id(among: ".rooms button")
+  offices.first_where(room => id_of(room) == id)
 }
 
 fn id_of(room: Room) -> Text { "room-{room.number()}" }

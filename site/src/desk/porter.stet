@@ -1,6 +1,7 @@
 // The night porter, and the bell that fetches him.
 import icons { Icon }
 import worker
+import ../focus { focused_id }
 import ../game
 import ../rules/round { Round }
 import ../scene/fillings { StackPicture }
@@ -23,8 +24,9 @@ task try_every_pipe {
   found = if await has_worker() { await worker.run(() => advise(round, manner)) } else { none }
   @answer = Answer { round, entries: found else advise(round, manner) }
 
-  // On a phone the list may have come below the edge of the screen.
-  if Window.find("#porter", "id").has(("porter", true)) { Window.scroll_into_view("porter") }
+  // On a phone the list may have come below the edge of the screen. Ringing gave it the focus, so
+  // without that you've gone on to something else or didn't ring here, and the page stays put.
+  if focused_id(among: "#porter") is not none { Window.scroll_into_view("porter") }
 }
 
 // A worker's script has to be fetched, and a stalled connection would never say no. Only this empty

@@ -205,6 +205,16 @@ test "on a phone, ringing brings the whole list into sight" {
   expect porter.y >= 0.0 and porter.y + porter.height < 701.0
 }
 
+test "a list that you didn't ring for in this tab doesn't scroll the page" {
+  set_time_limit(180s)
+  tab = open_game()
+  tab.resize(390, 700)
+  second_tab().click(bell)
+  expect list_in(tab).size == 10
+  porter = tab.bounding_box(css(".porter"))
+  expect tab.bounding_box(css("html")).y == 0.0 and porter.y + porter.height > 701.0
+}
+
 fn lap_of(tab: BrowserTab) -> Text { tab.texts(css(".tallies li"))[0] }
 
 test "picking an entry again and again goes round its rooms, and sends nothing" {
