@@ -85,51 +85,45 @@ fn every_tip(round: Round, manner: Manner) -> List<Tip> {
   })
 }
 
+// Whether each of these sandwiches that a tip makes is listed once, with its crumbs, only its own
+// tips, and the lowest of their risks.
+spec fn sums_up(entries: [Entry], tips: [Tip], round: Round, sandwiches: [Stack]) -> Bool {
+  entries.all_distinct(entry => entry.made)
+    and every entry in entries {
+      entry.crumbs == crumbs_for(entry.made, round.your_order, round.position.seen)
+        and every tip in entry.tips { tips.has(tip) and tip.made == entry.made }
+    }
+    and every tip in tips {
+      if sandwiches.has(tip.made) {
+        any entry in entries { entry.made == tip.made and entry.risk() <= tip.risk }
+      }
+    }
+}
+
+// Your order earns the most crumbs, so it comes first. Ties stay in the menu's order.
 fn entries_from(tips: [Tip], round: Round) -> List<Entry> {
-  claim result.all_distinct(entry => entry.made)
-  claim every entry in result {
-    entry.crumbs == crumbs_for(entry.made, round.your_order, round.position.seen)
-      and every tip in entry.tips { tips.has(tip) and tip.made == entry.made }
-  }
+  claim sums_up(result, tips, round, menu)
 
-  claim every tip in tips {
-    if menu.has(tip.made) {
-      any entry in result { entry.made == tip.made and entry.risk() <= tip.risk }
-    }
-  }
-
-  prove menu.all_distinct(made => made)
-  entries = menu.filter_map(made => entry_for(made, tips, round))
+  entries = in_menu_order(tips, round)
   spec unsorted = entries
-  prove unsorted.all_distinct(entry => entry.made)
-  prove every made in menu {
-    if entry_for(made, tips, round) is some(entry) { unsorted.has(entry) }
-  }
-
-  prove every tip in tips {
-    if menu.has(tip.made) {
-      entry_for(tip.made, tips, round) is some(entry)
-        and unsorted.has(entry)
-        and entry.made == tip.made
-        and entry.risk() <= tip.risk
-    }
-  }
-
-  // Your order earns the most crumbs, so it comes first. Ties stay in the menu's order.
   listed = entries.sorted_by(entry => (-entry.crumbs, entry.risk()))
   proof permutation_distinct(unsorted, listed, entry => entry.made)
-  prove every entry in unsorted { listed.has(entry) }
-  prove every tip in tips {
-    if menu.has(tip.made) {
-      any entry in listed { entry.made == tip.made and entry.risk() <= tip.risk }
-    }
-  } by {
-    if entry_for(tip.made, tips, round) is some(entry) and menu.has(tip.made) {
-      prove listed.has(entry) and entry.made == tip.made and entry.risk() <= tip.risk
-    }
+  listed
+}
+
+fn in_menu_order(tips: [Tip], round: Round) -> List<Entry> {
+  claim sums_up(result, tips, round, menu)
+
+  prove menu.all_distinct(made => made)
+  var entries = List<Entry>()
+  for index, made in menu {
+    invariant sums_up(entries, tips, round, menu[..index])
+    invariant every entry in entries { menu[..index].has(entry.made) }
+
+    if entry_for(made, tips, round) is some(entry) { entries.push(entry) }
   }
 
-  listed
+  entries
 }
 
 fn entry_for(made: Stack, tips: [Tip], round: Round) -> Entry? {
