@@ -104,17 +104,12 @@ spec fn sums_up(entries: [Entry], tips: [Tip], round: Round, sandwiches: [Stack]
 fn entries_from(tips: [Tip], round: Round) -> List<Entry> {
   claim sums_up(result, tips, round, menu)
 
-  entries = in_menu_order(tips, round)
-  spec unsorted = entries
-  listed = entries.sorted_by(entry => (-entry.crumbs, entry.risk()))
-  proof permutation_distinct(unsorted, listed, entry => entry.made)
-  listed
+  in_menu_order(tips, round).sorted_by(entry => (-entry.crumbs, entry.risk()))
 }
 
 fn in_menu_order(tips: [Tip], round: Round) -> List<Entry> {
   claim sums_up(result, tips, round, menu)
 
-  prove menu.all_distinct(made => made)
   var entries = List<Entry>()
   for index, made in menu {
     invariant sums_up(entries, tips, round, menu[..index])

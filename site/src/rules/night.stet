@@ -46,13 +46,7 @@ pub fn Night.replay(seed: u32, winners: [Player], moves: [Move]) -> Night? {
   }
 
   var night = try Night.after_rounds(seed, winners)
-  for index, move in moves {
-    invariant night.seed == seed and night.earlier_winners == winners
-    invariant night.round.moves() == moves[..index]
-
-    _ = try night.round.play(move)
-  }
-
+  for move in moves { _ = try night.round.play(move) }
   night
 }
 

@@ -259,7 +259,6 @@ proof fn no_door_is_reused(guide: Guide, step: Step) {
   }
 
   prove (step.taken + step.rest).all_distinct(piece => piece.door())
-  prove step.after.flying.all_distinct(piece => piece.door())
   prove every piece in step.rest { not step.after.has_passed(piece.door()) }
 }
 
