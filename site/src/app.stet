@@ -1,4 +1,5 @@
 import widgets/tooltips { Tooltips }
+import ./blower
 import ./desk/handbook { Invitation }
 import ./desk/notes { Notes }
 import ./desk/outcome { Outcome, Score }
@@ -24,6 +25,17 @@ with Speaker = WebAudio {}
 claim never uses game.play except [workbench.send, game.make_reply]
 claim never uses Round.play except [game.launch, Night.replay]
 claim never uses game.launch except [game.play]
+
+// Only these change the night or start a lap, apart from following another tab.
+claim never uses save.keep except [
+  game.play,
+  game.start_next_round,
+  game.start_new_night,
+  save.end_first_visit,
+]
+
+claim never uses save.overwrite except [game.ring, game.take_back, save.reconcile]
+claim never uses blower.start except [game.play]
 
 // Only `tone` starts a sound, and it has a claim about when.
 claim never uses Speaker.play except [sound.tone]
